@@ -1,0 +1,67 @@
+// The changes that nodes exchange. A change never alters once it's made.
+
+pub type NodeId = Size
+
+// Each node numbers its own changes from 1. A row is known by the id of the change that inserted
+// it.
+pub data ChangeId { node: NodeId, number: Size }
+
+pub ChangeId is Ordered
+
+// How many of each node's changes someone has. Those are always that node's earliest ones.
+pub data Version { counts: List<Size> = [] }
+
+pub fn Version.count(self, node: NodeId) -> Size { @counts.get(node) else 0 }
+
+pub fn Version.has(self, id: ChangeId) -> Bool { id.number <= @count(id.node) }
+
+pub fn Version.has_all(self, other: Version) -> Bool {
+  every node, count in other.counts { count <= @count(node) }
+}
+
+pub fn Version.next_id(self, node: NodeId) -> ChangeId {
+  ChangeId { node, number: @count(node) + 1 }
+}
+
+pub fn Version.advance_to(edit self, id: ChangeId) {
+  @counts.grow_to(id.node + 1, 0)
+  @counts[id.node] = id.number
+}
+
+// Says which change this is, and which changes its node had when it was made.
+pub data Stamp { id: ChangeId, seen: Version }
+
+// Two changes are concurrent if each was made without knowing of the other.
+pub fn Stamp.is_concurrent_with(self, other: Stamp) -> Bool {
+  not @seen.has(other.id) and not other.seen.has(@id)
+}
+
+// Who wins when one node deletes a parent while another gives it a new child.
+pub table Policy | word: Str {
+  deletion_wins  | "deletion-wins"
+  child_wins     | "child-wins"
+}
+
+// A row's pointer to a parent, with the policy that's declared for that column.
+pub data Link { column: Text, parent: ChangeId, policy: Policy }
+
+pub data Content {
+  table: Text,
+  name: Text,
+  links: List<Link> = [],
+  values: List<(Text, Text)> = [],  // Each is a column and its text.
+}
+
+pub data Row { stamp: Stamp, content: Content }
+
+// `rows` has the target, and every row below it that was visible to the node that deleted it.
+pub data Deletion { stamp: Stamp, target: ChangeId, rows: List<ChangeId> }
+
+pub type Change = insert(Row) | delete(Deletion)
+
+pub fn Change.stamp(self) -> read Stamp {
+  match self {
+    :insert(row) => row.stamp
+    :delete(deletion) => deletion.stamp
+  }
+}

@@ -1,0 +1,76 @@
+// The changes that one node has. It takes a change only after all that the change's author had, so
+// a child never arrives before its parent, nor a deletion before the rows that it deletes.
+import ./change { Change, ChangeId, Deletion, Row, Version }
+
+pub type History {
+  pub readonly version: Version = Version {},
+  pub readonly rows: Map<ChangeId, Row> = Map(),  // These are in the order that they arrived.
+  pub readonly deletions: Map<ChangeId, Deletion> = Map(),
+}
+  claim every id, row in @rows { row.stamp.id == id and @version.has(id) }
+  claim every id, deletion in @deletions { deletion.stamp.id == id and @version.has(id) }
+  claim every _, deletion in @deletions {
+    every id in deletion.rows { @rows.has(id) }
+  }
+  claim parents_come_first(@rows)
+
+// This also means that rows never point to each other in a circle, even if their tables do.
+pub spec fn parents_come_first(rows: Map<ChangeId, Row>) -> Bool {
+  every id, row in rows {
+    every link in row.content.links {
+      rows.position(link.parent) is some(parent_at)
+        and rows.position(id) is some(at)
+        and parent_at < at
+    }
+  }
+}
+
+pub fn History.new() -> History { History {} }
+
+// Says whether this is its author's next change, and all that it builds on is here.
+pub fn History.is_ready_for(self, change: Change) -> Bool {
+  stamp = change.stamp()
+  has_its_rows = match change {
+    :insert(row) => row.content.links.all(link => @rows.has(link.parent))
+    :delete(deletion) => deletion.rows.all(id => @rows.has(id))
+  }
+
+  stamp.id == @version.next_id(stamp.id.node) and @version.has_all(stamp.seen) and has_its_rows
+}
+
+// Returns false, and does nothing, for a change that's already here or has come too early.
+pub fn History.add(edit self, take change: Change) -> Bool {
+  claim result == (old self).is_ready_for(old change)
+  claim result or identical(self, old self)
+
+  // No change is ever lost or altered.
+  claim every id, row in old @rows { @rows.get(id) == row }
+  claim every id, deletion in old @deletions { @deletions.get(id) == deletion }
+
+  if not @is_ready_for(change) { return false }
+  id = change.stamp().id
+  @version.advance_to(id)
+  match take change {
+    :insert(row) => @rows[id] = row
+    :delete(deletion) => @deletions[id] = deletion
+  }
+
+  true
+}
+
+// Returns what someone at this version lacks, in an order in which they can add it all.
+pub fn History.changes_after(self, version: Version) -> List<Change> {
+  var changes = List<Change>()
+  if version.has_all(@version) { return changes }
+  for id, row in @rows {
+    if not version.has(id) { changes.push(:insert(row)) }
+  }
+
+  for id, deletion in @deletions {
+    if not version.has(id) { changes.push(:delete(deletion)) }
+  }
+
+  // A change's author had more changes than the author of any of those had.
+  changes.sort_by_int(change => change.stamp().seen.counts.sum())
+  changes
+}

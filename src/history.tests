@@ -1,0 +1,52 @@
+import ./change { Content, Link, NodeId, Stamp }
+
+fn stamp(node: NodeId, number: Size, seen: List<Size>) -> Stamp {
+  Stamp { id: ChangeId { node, number }, seen: Version { counts: seen } }
+}
+
+const ann = ChangeId { node: 0, number: 1 }
+
+// Node 0 inserts a customer, node 1 deletes her, and node 0, knowing that, inserts an order.
+fn three_changes() -> List<Change> {
+  link = Link { column: "customer", parent: ann, policy: :child_wins }
+  [
+    :insert(Row { stamp: stamp(0, 1, []), content: Content { table: "customers", name: "ann" } }),
+    :delete(Deletion { stamp: stamp(1, 1, [1]), target: ann, rows: [ann] }),
+    :insert(Row {
+      stamp: stamp(0, 2, [1, 1]),
+      content: Content { table: "orders", name: "o1", links: [link] },
+    }),
+  ]
+}
+
+test "a change is taken once, and only after all that its author had" {
+  [customer, deletion, order] = three_changes() else panic("there are three")
+  var history = History.new()
+  expect not history.add(deletion) and not history.add(order)
+  expect history.add(customer) and not history.add(customer)
+  expect not history.add(order)
+  expect history.add(deletion) and history.add(order)
+  expect history.version.counts == [2, 1]
+}
+
+test "a row whose parent is unknown is never taken" {
+  link = Link { column: "customer", parent: ann, policy: :child_wins }
+  content = Content { table: "orders", name: "o1", links: [link] }
+  var history = History.new()
+  expect not history.add(:insert(Row { stamp: stamp(1, 1, []), content }))
+}
+
+test "a peer gets just what it lacks, causes first" {
+  changes = three_changes()
+  var history = History.new()
+  for change in changes { expect history.add(change) }
+  expect history.changes_after(Version {}) == changes
+  expect history.changes_after(Version { counts: [1] }) == changes[1..]
+  expect history.changes_after(Version { counts: [2, 1, 7] }).is_empty()
+}
+
+test "changes are concurrent only if neither author had the other" {
+  expect stamp(0, 2, [1]).is_concurrent_with(stamp(1, 1, [1]))
+  expect not stamp(0, 2, [1, 1]).is_concurrent_with(stamp(1, 1, [1]))
+  expect not stamp(0, 2, [1]).is_concurrent_with(stamp(1, 1, [2]))
+}
