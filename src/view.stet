@@ -1,0 +1,167 @@
+// Works out which rows are visible, from a node's changes alone. A row that isn't visible is either
+// deleted or *hidden*, which means that it lost a clash, or that one of its ancestors did.
+import ./change { ChangeId, Deletion, Link, Row }
+import ./history { History }
+
+pub data View { visible: Set<ChangeId> = Set(), hidden: Set<ChangeId> = Set() }
+
+pub spec fn is_deleted(history: History, id: ChangeId) -> Bool {
+  any _, deletion in history.deletions { deletion.rows.has(id) }
+}
+
+// The row has a parent that was deleted, neither side knew of the other, and the deletion wins.
+pub spec fn loses_a_clash(history: History, row: Row) -> Bool {
+  any link in row.content.links {
+    link.policy == :deletion_wins and any _, deletion in history.deletions {
+      deletion.rows.has(link.parent)
+        and not deletion.stamp.seen.has(row.stamp.id)
+        and not row.stamp.seen.has(deletion.stamp.id)
+    }
+  }
+}
+
+pub spec fn points_to(row: Row, parent: ChangeId) -> Bool {
+  any link in row.content.links { link.parent == parent }
+}
+
+pub spec fn has_parent_in(row: Row, ids: Set<ChangeId>) -> Bool {
+  any link in row.content.links { ids.has(link.parent) }
+}
+
+pub spec fn has_child_in(history: History, parent: ChangeId, ids: Set<ChangeId>) -> Bool {
+  any id, row in history.rows { ids.has(id) and points_to(row, parent) }
+}
+
+// A row is hidden just if it loses a clash or has a hidden parent.
+pub spec fn hides_the_losers(history: History, hidden: Set<ChangeId>) -> Bool {
+  (every id in hidden { history.rows.has(id) }) and every id, row in history.rows {
+    hidden.has(id) == (loses_a_clash(history, row) or has_parent_in(row, hidden))
+  }
+}
+
+// Any other row is visible just if nobody deleted it, or a visible child needs it.
+pub spec fn shows_the_rest(history: History, view: View) -> Bool {
+  (every id in view.visible { history.rows.has(id) and not view.hidden.has(id) })
+    and every id, _ in history.rows {
+      view.hidden.has(id)
+        or view.visible.has(id)
+          == (not is_deleted(history, id) or has_child_in(history, id, view.visible))
+    }
+}
+
+pub spec fn follows_the_rules(history: History, view: View) -> Bool {
+  hides_the_losers(history, view.hidden) and shows_the_rest(history, view)
+}
+
+// No visible row points to a missing one.
+pub spec fn has_references_intact(history: History, view: View) -> Bool {
+  every id, row in history.rows {
+    if view.visible.has(id) {
+      every link in row.content.links {
+        history.rows.has(link.parent) and view.visible.has(link.parent)
+      }
+    }
+  }
+}
+
+// For each row that was deleted, the deletions that did it.
+pub type Tombstones = Map<ChangeId, List<ChangeId>>
+
+spec fn lists_the_deletions(history: History, tombstones: Tombstones) -> Bool {
+  (every row, ids in tombstones {
+    ids.size > 0 and every id in ids {
+      history.deletions.get(id) is some(deletion) and deletion.rows.has(row)
+    }
+  })
+    and every id, deletion in history.deletions {
+      every row in deletion.rows { tombstones.get(row) is some(ids) and ids.has(id) }
+    }
+}
+
+pub fn find_tombstones(history: History) -> Tombstones {
+  claim lists_the_deletions(history, result)
+
+  var tombstones = Tombstones()
+  for id, deletion in history.deletions {
+    for row in deletion.rows { tombstones.get_or_insert(row, []).push(id) }
+  }
+
+  tombstones
+}
+
+// Says whether a row that has this link loses to this deletion of its parent.
+pub fn loses_to(row: Row, link: Link, deletion: Deletion) -> Bool {
+  link.policy == :deletion_wins and row.stamp.is_concurrent_with(deletion.stamp)
+}
+
+fn is_beaten(history: History, tombstones: Tombstones, row: Row) -> Bool {
+  proved require lists_the_deletions(history, tombstones)
+  claim result == loses_a_clash(history, row)
+
+  row.content.links.any(link => {
+    tombstones.get(link.parent) is some(ids)
+      and ids.any(id => loses_to(row, link, history.deletions[id]))
+  })
+}
+
+// Parents come first, so one pass follows every chain down.
+fn find_hidden(history: History, tombstones: Tombstones) -> Set<ChangeId> {
+  proved require lists_the_deletions(history, tombstones)
+  claim hides_the_losers(history, result)
+
+  var hidden = Set<ChangeId>()
+  for at in 0..history.rows.size {
+    invariant every id in hidden { history.rows.position(id) is some(i) and i < at }
+    invariant every id, row in history.rows {
+      if history.rows.position(id) is some(i) and i < at {
+        hidden.has(id) == (loses_a_clash(history, row) or has_parent_in(row, hidden))
+      }
+    }
+
+    row = history.rows.value_at(at)
+    if is_beaten(history, tombstones, row)
+        or row.content.links.any(link => hidden.has(link.parent)) {
+      hidden.add(row.stamp.id)
+    }
+  }
+
+  hidden
+}
+
+fn add_parents(edit ids: Set<ChangeId>, row: Row) {
+  claim every id: ChangeId { ids.has(id) == ((old ids).has(id) or points_to(row, id)) }
+
+  for link in row.content.links { ids.add(link.parent) }
+}
+
+pub fn resolve(history: History) -> View {
+  claim follows_the_rules(history, result)
+  claim has_references_intact(history, result)
+
+  tombstones = find_tombstones(history)
+  hidden = find_hidden(history, tombstones)
+
+  // Going backward meets all of a row's children before the row, so one pass follows every chain
+  // up.
+  var visible = Set<ChangeId>(), needed = Set<ChangeId>()
+  for at in reverse 0..history.rows.size {
+    invariant every id in visible {
+      history.rows.position(id) is some(i) and i >= at and not hidden.has(id)
+    }
+
+    invariant every id: ChangeId { needed.has(id) == has_child_in(history, id, visible) }
+    invariant every id, _ in history.rows {
+      if history.rows.position(id) is some(i) and i >= at and not hidden.has(id) {
+        visible.has(id) == (not is_deleted(history, id) or needed.has(id))
+      }
+    }
+
+    row = history.rows.value_at(at)
+    id = row.stamp.id
+    if hidden.has(id) or (tombstones.has(id) and not needed.has(id)) { continue }
+    visible.add(id)
+    add_parents(edit needed, row)
+  }
+
+  View { visible, hidden }
+}
