@@ -3,6 +3,8 @@
 import ./change { ChangeId, Deletion, Link, Row }
 import ./history { History }
 
+part proofs/view
+
 pub data View { visible: Set<ChangeId> = Set(), hidden: Set<ChangeId> = Set() }
 
 pub spec fn is_deleted(history: History, id: ChangeId) -> Bool {
@@ -164,4 +166,20 @@ pub fn resolve(history: History) -> View {
   }
 
   View { visible, hidden }
+}
+
+// The Maps' `==` ignores the order in which the changes arrived.
+pub spec fn have_same_changes(a: History, b: History) -> Bool {
+  a.rows == b.rows and a.deletions == b.deletions
+}
+
+// The rules allow only one view of a set of changes.
+pub proof fn same_changes_give_same_view(a: History, a_view: View, b: History, b_view: View) {
+  require have_same_changes(a, b), follows_the_rules(a, a_view), follows_the_rules(b, b_view)
+  claim every id: ChangeId { a_view.hidden.has(id) == b_view.hidden.has(id) }
+  claim every id: ChangeId { a_view.visible.has(id) == b_view.visible.has(id) }
+
+  hidden_agree_before(a, a_view.hidden, b, b_view.hidden, a.rows.size)
+  prove every id: ChangeId { a_view.hidden.has(id) == b_view.hidden.has(id) }
+  visible_agree_from(a, a_view, b, b_view, 0)
 }
