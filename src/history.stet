@@ -6,6 +6,7 @@ pub type History {
   pub readonly version: Version = Version {},
   pub readonly rows: Map<ChangeId, Row> = Map(),  // These are in the order that they arrived.
   pub readonly deletions: Map<ChangeId, Deletion> = Map(),
+  by_name: Map<(Text, Text), List<ChangeId>> = Map(),
 }
   claim every id, row in @rows { row.stamp.id == id and @version.has(id) }
   claim every id, deletion in @deletions { deletion.stamp.id == id and @version.has(id) }
@@ -26,6 +27,11 @@ pub spec fn parents_come_first(rows: Map<ChangeId, Row>) -> Bool {
 }
 
 pub fn History.new() -> History { History {} }
+
+// Returns every row that has had this name in this table, whether or not it's visible.
+pub fn History.rows_named(self, table: Str, name: Str) -> [ChangeId] {
+  @by_name.get((table, name)) else []
+}
 
 // Says whether this is its author's next change, and all that it builds on is here.
 pub fn History.is_ready_for(self, change: Change) -> Bool {
@@ -51,7 +57,10 @@ pub fn History.add(edit self, take change: Change) -> Bool {
   id = change.stamp().id
   @version.advance_to(id)
   match take change {
-    :insert(row) => @rows[id] = row
+    :insert(row) => {
+      @by_name.get_or_insert((row.content.table, row.content.name), []).push(id)
+      @rows[id] = row
+    }
     :delete(deletion) => @deletions[id] = deletion
   }
 
