@@ -26,6 +26,12 @@ pub spec fn parents_come_first(rows: Map<ChangeId, Row>) -> Bool {
   }
 }
 
+// No change has been lost or altered.
+pub spec fn keeps_every_change(before: History, after: History) -> Bool {
+  (every id, row in before.rows { after.rows.get(id) == row })
+    and every id, deletion in before.deletions { after.deletions.get(id) == deletion }
+}
+
 pub fn History.new() -> History { History {} }
 
 // Returns every row that has had this name in this table, whether or not it's visible.
@@ -49,9 +55,7 @@ pub fn History.add(edit self, take change: Change) -> Bool {
   claim result == (old self).is_ready_for(old change)
   claim result or identical(self, old self)
 
-  // No change is ever lost or altered.
-  claim every id, row in old @rows { @rows.get(id) == row }
-  claim every id, deletion in old @deletions { @deletions.get(id) == deletion }
+  claim keeps_every_change(old self, self)
 
   if not @is_ready_for(change) { return false }
   id = change.stamp().id

@@ -1,7 +1,12 @@
 // One writable copy of the tables. It takes writes without asking any other node.
 import ./change { Change, ChangeId, Content, Deletion, NodeId, Row, Stamp }
-import ./history { History }
-import ./view { View, follows_the_rules, has_references_intact, have_same_changes }
+import ./history { History, keeps_every_change }
+import ./view {
+  View, follows_the_rules, has_references_intact, have_same_changes, has_parent_in, is_deleted,
+  loses_a_clash, has_child_in,
+}
+
+part proofs/node
 
 pub type Node {
   pub readonly id: NodeId,
@@ -10,6 +15,7 @@ pub type Node {
 }
   claim follows_the_rules(@history, @view)
   claim has_references_intact(@history, @view)
+  claim every method { keeps_every_change(old @history, @history) }
 
 pub proof fn same_changes_show_same_rows(a: Node, b: Node) {
   require have_same_changes(a.history, b.history)
@@ -54,24 +60,62 @@ pub fn Node.insert(edit self, take content: Content) -> ChangeId {
 pub fn Node.delete(edit self, target: ChangeId) {
   require @shows(target)
 
+  // The row goes at once, even if it had been restored, and no row appears.
+  claim not @shows(target)
+  claim every id in @view.visible { (old self).shows(id) }
+
+  // Any other row only goes if it has lost a parent, or had been restored.
+  claim every id, row in @history.rows {
+    if (old self).shows(id) and not @shows(id) {
+      id == target
+        or is_deleted(old @history, id)
+        or any link in row.content.links { not @shows(link.parent) }
+    }
+  }
+
   deletion = Deletion { stamp: @next_stamp(), target, rows: @visible_subtree(target) }
+  spec made = deletion
   if not @history.add(:delete(deletion)) { panic("a node's own change is ready") }
   @view = view.resolve(@history)
+  proof deletion_takes_effect(old self, made, @history, @view)
+}
+
+// Says whether a visible row is among `ids` just if it's the top or has a parent among them.
+spec fn is_subtree(node: Node, top: ChangeId, ids: [ChangeId]) -> Bool {
+  every id, row in node.history.rows {
+    if node.shows(id) {
+      ids.has(id) == (id == top or any link in row.content.links { ids.has(link.parent) })
+    }
+  }
 }
 
 fn Node.visible_subtree(self, top: ChangeId) -> List<ChangeId> {
-  var found = Set.of([top])
-  for id, row in @history.rows {
-    if row.content.links.any(link => found.has(link.parent)) and @shows(id) { found.add(id) }
+  claim is_subtree(self, top, result)
+
+  var found = Set<ChangeId>()
+  for at in 0..@history.rows.size {
+    invariant every id in found { @history.rows.position(id) is some(i) and i < at }
+    invariant every id, row in @history.rows {
+      if @history.rows.position(id) is some(i) and i < at and @shows(id) {
+        found.has(id) == (id == top or has_parent_in(row, found))
+      }
+    }
+
+    row = @history.rows.value_at(at)
+    id = row.stamp.id
+    if (id == top or row.content.links.any(link => found.has(link.parent))) and @shows(id) {
+      found.add(id)
+    }
   }
 
-  found.into_list()
+  found.keys()
 }
 
 // Takes in other nodes' changes, and passes over any that it has or isn't ready for.
 pub fn Node.merge(edit self, take changes: List<Change>) {
   var has_news = false
   for change in take changes {
+    invariant keeps_every_change(old @history, @history)
     invariant has_news or identical(@history, old @history)
 
     if @history.add(change) { has_news = true }

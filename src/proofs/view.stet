@@ -2,7 +2,7 @@
 part of view
 
 // By induction from parents to children.
-proof fn hidden_agree_before(
+pub proof fn hidden_agree_before(
   a: History,
   a_hidden: Set<ChangeId>,
   b: History,
