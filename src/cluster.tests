@@ -1,4 +1,6 @@
-import ./change { ChangeId, Content }
+import random
+import ./change { ChangeId, Content, Link }
+import ./model { Model, Parent }
 
 fn Cluster.add(edit self, node: Size) -> ChangeId {
   @nodes[node].insert(Content { table: "t", name: "r" })
@@ -37,4 +39,111 @@ test "a lone node has nobody to ask" {
   cluster.tick()
   cluster.sync()
   expect cluster.network.counts.sent == 0
+}
+
+type Office = Int where 0 <= it < 3
+
+// A row is chosen by counting round those that its office can see.
+data Choice { row: u8, child_wins: Bool }
+type Step = insert(Office, Choice?, Choice?) | delete(Office, u8) | cut(Office) | heal | tick | sync
+
+// A cluster and the model, which are given the same writes.
+type Trial { cluster: Cluster, model: Model = Model.new() }
+
+fn Trial.new(seed: Int) -> Trial {
+  Trial { cluster: Cluster.new(3, Faults { loss: 20, duplication: 20, delay: 40 }, seed) }
+}
+
+fn changes_of(node: Node) -> Set<ChangeId> {
+  Set.of(node.history.rows.keys() + node.history.deletions.keys())
+}
+
+fn choose(node: Node, choice: u8) -> ChangeId? {
+  rows = node.view.visible.keys().sorted()
+  if rows.is_empty() { none } else { rows[Int(choice) % rows.size] }
+}
+
+fn Trial.insert(edit self, office: Office, choices: [Choice?]) {
+  edit node = @cluster.nodes[office]
+  parents = choices.filter_map(choice => {
+    Parent { id: try choose(node, try choice?.row), child_wins: try choice?.child_wins }
+  })
+
+  links = parents.map(parent => Link {
+    column: "parent",
+    parent: parent.id,
+    policy: if parent.child_wins { :child_wins } else { :deletion_wins },
+  })
+
+  @model.insert(office, changes_of(node), parents)
+  _ = node.insert(Content { table: "t", name: "r", links })
+}
+
+fn Trial.run(edit self, steps: [Step]) {
+  for step in steps {
+    match step {
+      :insert(office, first, second) => @insert(office, [first, second])
+      :delete(office, choice) => if choose(@cluster.nodes[office], choice) is some(target) {
+        @model.delete(office, changes_of(@cluster.nodes[office]), target)
+        @cluster.nodes[office].delete(target)
+      }
+      :cut(office) => @cluster.network.cut([office])
+      :heal => @cluster.network.heal()
+      :tick => @cluster.tick()
+      :sync => @cluster.sync()
+    }
+
+    @check()
+  }
+
+  @cluster.network.heal()
+  @cluster.sync()
+  @check()
+  expect @cluster.nodes.all(node => changes_of(node) == @model.all_writes())
+}
+
+fn Trial.check(self) {
+  for node in @cluster.nodes {
+    outcome = @model.outcome(changes_of(node))
+    expect node.view.visible == outcome.visible and node.view.hidden == outcome.hidden
+  }
+}
+
+test "every node matches the model after every step" (steps: List<Step>, seed: Int) {
+  var trial = Trial.new(seed)
+  trial.run(steps)
+}
+
+fn random_choice(edit rng: random.Rng) -> Choice? {
+  if rng.chance(0.4) {
+    none
+  } else {
+    Choice { row: u8(rng.below(256)), child_wins: rng.chance(0.6) }
+  }
+}
+
+fn random_step(edit rng: random.Rng) -> Step {
+  office = Office(rng.below(3))
+  match rng.below(20) {
+    0..=8 => :insert(office, random_choice(edit rng), random_choice(edit rng))
+    9..=11 => :delete(office, u8(rng.below(256)))
+    12 => :cut(office)
+    13 | 14 => :heal
+    15 => :sync
+    else => :tick
+  }
+}
+
+// Generated lists of steps seldom have a clash, so these are longer, and are mixed to have many.
+test "every node matches the model through long runs with many clashes" {
+  var restored = 0, hidden = 0
+  for seed in 0..200 {
+    var rng = random.new(seed), trial = Trial.new(seed)
+    trial.run(List.filled_by(80, _ => random_step(edit rng)))
+    outcome = trial.model.outcome(trial.model.all_writes())
+    restored += outcome.restored.size
+    hidden += outcome.hidden.size
+  }
+
+  expect restored > 200 and hidden > 200
 }
