@@ -1,0 +1,63 @@
+const declarations = """
+  nodes paris tokyo
+  table customers city
+  table orders item  # A comment's quote needn't be closed.
+
+  reference orders.customer -> customers child-wins
+  reference orders.replaces -> orders deletion-wins optional
+  """
+
+fn actions(lines: Str) -> List<Action> {
+  parse("{declarations}\n{lines}").steps.map(step => step.action)
+}
+
+// Returns what's wrong with a line that follows the declarations.
+fn mistake_in(line: Str) -> Text {
+  _ = actions(line) catch bad {
+    expect bad.line_number == 7
+    return bad.message
+  }
+
+  "nothing"
+}
+
+test "an insert takes each reference's table and policy from its declaration" {
+  customer = RowName { table: "customers", name: "ann", id: ChangeId { node: 1, number: 3 } }
+  row = NewRow {
+    table: "orders",
+    name: "o1",
+    parents: [Parent { column: "customer", row: customer, policy: :child_wins }],
+    values: [("item", "tea = #1")],
+  }
+
+  expect actions(`paris: insert orders o1 customer=ann@tokyo.3 item="tea = #1"`)
+    == [:insert(0, row)]
+}
+
+test "the other steps" {
+  ann = RowName { table: "customers", name: "ann" }
+  expect actions("tokyo: delete customers ann") == [:delete(1, ann)]
+  expect actions("cut tokyo\r\ntick\ntick 5\nheal") == [:cut([1]), :tick(1), :tick(5), :heal]
+  expect actions("sync\nshow\nshow tokyo tokyo\nstats")
+    == [:sync, :show([0, 1]), :show([1]), :stats]
+}
+
+test "a mistake is named, with its line" {
+  expect mistake_in("lima: delete customers ann") == "there's no node called lima"
+  expect mistake_in("paris: delete people ann") == "there's no table called people"
+  expect mistake_in("paris: insert orders o1") == "a row of orders needs customer=ROW"
+  expect mistake_in("paris: insert customers ann age=3") == "customers has no column called age"
+  expect mistake_in("paris: insert customers ann city=a city=b") == "city is given twice"
+  expect mistake_in("paris: insert customers ann Lyon") == "expected COLUMN=VALUE, but got Lyon"
+  expect mistake_in("paris: insert customers ann@paris.1").contains("can't be a name")
+  expect mistake_in("paris: delete customers ann@paris").starts_with("expected ROW or")
+  expect mistake_in("paris: insert customers o'neil").starts_with("a quote isn't closed")
+  expect mistake_in(each("paris:", "paris: update customers ann")).starts_with("expected: NODE:")
+  expect mistake_in(each("tick -1", "tick 99999999999999999999")) == "expected: tick [ROUNDS]"
+  expect mistake_in(each("cut", "sync now", "''")).starts_with("expected NODE: insert")
+}
+
+test "declarations come first, and there have to be nodes" {
+  expect actions("sync\ntable parts") fails BadLine { line_number: 8, .. }
+  expect parse("table parts\nshow") fails BadLine { line_number: 2, .. }
+}
