@@ -1,6 +1,7 @@
 import random
 import ./change { ChangeId, Content, Link }
-import ./model { Model, Parent }
+import ./explain { Explanations }
+import ./model { Model, Outcome, Parent }
 
 fn Cluster.add(edit self, node: Size) -> ChangeId {
   @nodes[node].insert(Content { table: "t", name: "r" })
@@ -100,12 +101,30 @@ fn Trial.run(edit self, steps: [Step]) {
   @cluster.sync()
   @check()
   expect @cluster.nodes.all(node => changes_of(node) == @model.all_writes())
+  expect @cluster.nodes.all(node => explain.explain(node) == explain.explain(@cluster.nodes[0]))
 }
 
 fn Trial.check(self) {
   for node in @cluster.nodes {
     outcome = @model.outcome(changes_of(node))
     expect node.view.visible == outcome.visible and node.view.hidden == outcome.hidden
+    @check_explanations(explain.explain(node), outcome)
+  }
+}
+
+// Just the restored and hidden rows are explained, each has a cause, and every reason is true.
+fn Trial.check_explanations(self, explanations: Explanations, outcome: Outcome) {
+  expect Set.of(explanations.restored.keys()) == outcome.restored
+  expect Set.of(explanations.hidden.keys()) == outcome.hidden
+  for row, reasons in explanations.restored {
+    expect reasons.any(reason => reason is :deleted(_))
+      and reasons.any(reason => reason is :needed(_, _, _))
+    expect reasons.all(reason => @model.confirms(outcome, row, reason))
+  }
+
+  for row, reasons in explanations.hidden {
+    expect reasons.any(reason => reason is :lost_clash(_, _) | :parent_hidden(_))
+    expect reasons.all(reason => @model.confirms(outcome, row, reason))
   }
 }
 

@@ -1,6 +1,7 @@
 // A slow model of the rules, for tests. It calls none of the code that it checks. It has no version
 // vectors and relies on no order: each write remembers the whole set of writes that its node had.
 import ./change { ChangeId }
+import ./explain { Reason }
 
 pub data Parent { id: ChangeId, child_wins: Bool }
 
@@ -8,7 +9,12 @@ data Write { knew: Set<ChangeId>, parents: List<Parent> = [], deleted: Set<Chang
 
 pub type Model { writes: Map<ChangeId, Write> = Map() }
 
-pub data Outcome { visible: Set<ChangeId>, hidden: Set<ChangeId>, restored: Set<ChangeId> }
+pub data Outcome {
+  known: Set<ChangeId>,
+  visible: Set<ChangeId>,
+  hidden: Set<ChangeId>,
+  restored: Set<ChangeId>,
+}
 
 pub fn Model.new() -> Model { Model {} }
 
@@ -31,11 +37,7 @@ pub fn Model.delete(edit self, node: Size, known: Set<ChangeId>, target: ChangeI
 pub fn Model.outcome(self, known: Set<ChangeId>) -> Outcome {
   rows = known.filter(id => @writes[id].deleted is none)
   losers = rows.filter(row => @writes[row].parents.any(parent => {
-    not parent.child_wins and known.any(write => {
-      @deletes(write, parent.id)
-        and not @writes[write].knew.has(row)
-        and not @writes[row].knew.has(write)
-    })
+    not parent.child_wins and known.any(write => @clashes(row, parent.id, write))
   }))
 
   hidden = grow(losers, rows, (id, so_far) => @has_parent_in(id, so_far))
@@ -45,7 +47,36 @@ pub fn Model.outcome(self, known: Set<ChangeId>) -> Outcome {
     rows,
     (id, so_far) => so_far.any(child => @writes[child].parents.any(parent => parent.id == id)),
   )
-  Outcome { visible, hidden, restored: visible.difference(alive) }
+  Outcome { known, visible, hidden, restored: visible.difference(alive) }
+}
+
+pub fn Model.confirms(self, outcome: Outcome, row: ChangeId, reason: Reason) -> Bool {
+  match reason {
+    :deleted(write) => outcome.known.has(write) and @deletes(write, row)
+    :parent_hidden(link) =>
+      outcome.hidden.has(link.parent) and @has_parent_in(row, Set.of([link.parent]))
+    :lost_clash(link, write) => outcome.known.has(write)
+      and @clashes(row, link.parent, write)
+      and @writes[row].parents.has(Parent { id: link.parent, child_wins: false })
+    :needed(child, link, need) => {
+      parent = Parent { id: row, child_wins: link.policy is :child_wins }
+      deletions = outcome.known.filter(write => @deletes(write, row))
+      is_restored = outcome.restored.has(child)
+      outcome.visible.has(child) and @writes[child].parents.has(parent) and match need {
+        :won_clash => not is_restored
+          and parent.child_wins
+          and deletions.any(write => @clashes(child, row, write))
+        :added_later => not is_restored and @writes[child].knew.has_all(deletions)
+        :also_restored => is_restored
+      }
+    }
+  }
+}
+
+fn Model.clashes(self, child: ChangeId, parent: ChangeId, write: ChangeId) -> Bool {
+  @deletes(write, parent)
+    and not @writes[write].knew.has(child)
+    and not @writes[child].knew.has(write)
 }
 
 fn Model.deletes(self, write: ChangeId, row: ChangeId) -> Bool {
