@@ -1,0 +1,84 @@
+// Carries out a script's steps on a cluster.
+import ./change { ChangeId, Content, Link, NodeId }
+import ./cluster { Cluster }
+import ./network { Faults }
+import ./node { Node }
+import ./report
+import ./schema { Schema }
+import ./script { NewRow, RowName, Step }
+
+// A write that doesn't fit what its node shows at that moment. It changes nothing.
+pub data Refusal { node: NodeId, reason: Text }
+
+pub type Driver { schema: Schema, cluster: Cluster }
+
+pub fn Driver.new(take schema: Schema, faults: Faults, seed: Int) -> Driver {
+  Driver { cluster: Cluster.new(schema.nodes.size, faults, seed), schema }
+}
+
+// Returns what the step prints, if anything.
+pub fn Driver.perform(edit self, step: Step) -> Text? {
+  match step.action {
+    :insert(node, row) => insert(@schema, edit @cluster.nodes[node], row)
+    :delete(node, row) => {
+      target = find(@schema, @cluster.nodes[node], row)
+      @cluster.nodes[node].delete(target)
+    }
+    :cut(nodes) => @cluster.network.cut(nodes)
+    :heal => @cluster.network.heal()
+    :tick(rounds) => for _ in 0..rounds { @cluster.tick() }
+    :sync => @cluster.sync()
+    :show(nodes) => return @show(nodes, step.line_number)
+    :stats => return @stats()
+  }
+
+  none
+}
+
+fn insert(schema: Schema, edit node: Node, row: NewRow) {
+  if not node.visible_named(row.table, row.name).is_empty() {
+    fail Refusal { node: node.id, reason: "it already shows {row.table} {row.name}" }
+  }
+
+  links = row.parents.map(parent => {
+    Link { column: parent.column, parent: find(schema, node, parent.row), policy: parent.policy }
+  })
+
+  _ = node.insert(Content { table: row.table, name: row.name, links, values: row.values })
+}
+
+fn find(schema: Schema, node: Node, row: RowName) -> ChangeId {
+  claim if succeeds { node.shows(result) }
+
+  matches = node.visible_named(row.table, row.name).filter(id => row.id is none or row.id == id)
+  if matches is [only] { return only }
+  reason = if matches.is_empty() {
+    suffix = row.id.map(id => "@{report.change_name(schema, id)}") else ""
+    "it doesn't show {row.table} {row.name}{suffix}"
+  } else {
+    labels = matches.sorted().map(id => report.label(schema, node.history, id))
+    "{row.table} {row.name} could be {labels.join(" or ")}"
+  }
+
+  fail Refusal { node: node.id, reason }
+}
+
+// Each node describes its own copy, and those that say the same are printed once.
+fn Driver.show(self, nodes: [NodeId], line_number: Int) -> Text {
+  var names_by_text = Map<Text, List<Text>>()
+  for id in nodes {
+    text = report.describe(@schema, @cluster.nodes[id])
+    names_by_text.get_or_insert(text, []).push(@schema.nodes.key_at(id))
+  }
+
+  names_by_text
+    .map((text, names) => "== Line {line_number}: {names.join(", ")} ==\n\n{text}")
+    .join("\n")
+}
+
+fn Driver.stats(self) -> Text {
+  counts = @cluster.network.counts
+  "Network: {counts.rounds.with_noun("round", "rounds")}, {counts.sent.with_noun("message", "messages")}, "
+    + "{counts.cut_off.with_commas()} cut off, {counts.lost.with_commas()} lost, "
+    + "{counts.duplicated.with_commas()} duplicated, {counts.delays.with_noun("delay", "delays")}\n"
+}
