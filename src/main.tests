@@ -64,12 +64,12 @@ test "nodes that differ are printed apart" with scenarios {
 }
 
 test "a change takes two rounds to cross a perfect network" with scenarios {
-  script_text =
-    "nodes a b\ntable t\na: insert t row\ntick\nb: delete t row\ntick\nb: delete t row\nstats"
+  script_text = "nodes a b\ntable t\na: insert t row\ntick\nb: delete t row\ntick\nb: delete t row\nstats\nshow b"
   with_tool(() => {
     expect run_command("--loss 0 --duplication 0 --delay 0", input: script_text) == CommandResult {
       exit_code: 1,
-      stdout: "Network: 2 rounds, 6 messages, 0 cut off, 0 lost, 0 duplicated, 0 delays\n",
+      stdout: "Network: 2 rounds, 6 messages, 0 cut off, 0 lost, 0 duplicated, 0 delays\n"
+        + "\n== Line 9: b ==\n\nt\n-\n(no rows)\n",
       stderr: "intact: line 5: b refused, since it doesn't show t row\n",
     }
   })

@@ -31,17 +31,30 @@ pub data Script { schema: Schema, steps: List<Step> = [] }
 
 pub data BadLine { line_number: Int, message: Text }
 
+// A script that has no `show` gets one at its end.
 pub fn parse(text: Str) -> Script {
   var script = Script { schema: Schema.new() }
-  for index, line in text.lines() {
+  lines = text.lines()
+  for index, line in lines {
     line_number = index + 1
     script.add_line(line, line_number) catch mistake {
       fail BadLine { line_number, message: mistake.message }
     }
   }
 
+  last_line = max(lines.size, 1)
+  if script.schema.nodes.is_empty() {
+    fail BadLine { line_number: last_line, message: "the script declares no nodes" }
+  }
+
+  if not script.steps.any(step => step.action is :show(_)) {
+    script.steps.push(Step { line_number: last_line, action: show_all(script.schema) })
+  }
+
   script
 }
+
+fn show_all(schema: Schema) -> Action { :show(List.filled_by(schema.nodes.size, id => NodeId(id))) }
 
 fn Script.add_line(edit self, line: Str, line_number: Int) {
   words = shlex.split(line, skip_comments: true)
@@ -75,7 +88,7 @@ fn parse_action(schema: Schema, words: [Text]) -> Action {
     ["tick", rounds] =>
       :tick(parse_count(rounds) else fail Mistake { message: "expected: tick [ROUNDS]" })
     ["sync"] => :sync
-    ["show"] => :show(List.filled_by(schema.nodes.size, id => NodeId(id)))
+    ["show"] => show_all(schema)
     ["show", ..] => :show(parse_nodes(schema, words[1..]))
     ["stats"] => :stats
     else => fail Mistake {

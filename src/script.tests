@@ -8,7 +8,8 @@ const declarations = """
   """
 
 fn actions(lines: Str) -> List<Action> {
-  parse("{declarations}\n{lines}").steps.map(step => step.action)
+  steps = parse("{declarations}\n{lines}\nshow").steps
+  steps[..steps.size - 1].map(step => step.action)
 }
 
 // Returns what's wrong with a line that follows the declarations.
@@ -60,4 +61,10 @@ test "a mistake is named, with its line" {
 test "declarations come first, and there have to be nodes" {
   expect actions("sync\ntable parts") fails BadLine { line_number: 8, .. }
   expect parse("table parts\nshow") fails BadLine { line_number: 2, .. }
+  expect parse(each("", "table parts")) fails BadLine { line_number: 1, .. }
+}
+
+test "a script that shows nothing shows every node at its end" {
+  expect parse("nodes a b\nsync").steps.map(step => step.action) == [:sync, :show([0, 1])]
+  expect parse("nodes a b\nshow b\nsync").steps.map(step => step.action) == [:show([1]), :sync]
 }
