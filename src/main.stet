@@ -11,9 +11,9 @@ import ./script { Script }
 data Options {
   script: cli.File?,          // the script, or standard input if there's none
   seed: Int = 1,              // chooses the network's faults
-  loss: Percent = 20,         // the chance that a message is lost, from 0 to 99
-  duplication: Percent = 10,  // the chance that a message arrives twice, from 0 to 99
-  delay: Percent = 30,        // the chance in each round that a message waits, from 0 to 99
+  loss: Percent = 20,         // the percent chance that a message is lost
+  duplication: Percent = 10,  // the percent chance that a message arrives twice
+  delay: Percent = 30,        // the percent chance in each round that a message waits
 }
 
 Options is cli.Cli { script as "SCRIPT" }
