@@ -39,7 +39,7 @@ fn Node.next_stamp(self) -> Stamp {
 }
 
 pub fn Node.insert(edit self, take content: Content) -> ChangeId {
-  require content.links.all(link => @shows(link.parent))
+  proved require every link in content.links { @shows(link.parent) }
 
   // The row is new and is visible at once, and no other row comes or goes.
   claim not (old self).history.rows.has(result)
@@ -58,7 +58,7 @@ pub fn Node.insert(edit self, take content: Content) -> ChangeId {
 
 // Deletes the row and every visible row below it.
 pub fn Node.delete(edit self, target: ChangeId) {
-  require @shows(target)
+  proved require @shows(target)
 
   // The row goes at once, even if it had been restored, and no row appears.
   claim not @shows(target)
