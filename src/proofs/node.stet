@@ -26,7 +26,6 @@ proof fn deletion_takes_effect(node: Node, deletion: Deletion, after: History, n
   view.hidden_agree_before(
     node.history, node.view.hidden, node.history, now.hidden, after.rows.size,
   )
-  prove every id: ChangeId { now.hidden.has(id) == node.view.hidden.has(id) }
   shows_no_more_from(node, deletion, after, now, 0)
 }
 
@@ -34,10 +33,6 @@ proof fn deletion_takes_effect(node: Node, deletion: Deletion, after: History, n
 proof fn hides_no_more(node: Node, deletion: Deletion, after: History, hidden: Set<ChangeId>) {
   require adds_deletion(node, deletion, after), view.hides_the_losers(after, hidden)
   claim view.hides_the_losers(node.history, hidden)
-
-  prove every _, row in after.rows {
-    loses_a_clash(after, row) == loses_a_clash(node.history, row)
-  }
 }
 
 // By induction from children to parents.
