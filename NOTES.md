@@ -14,3 +14,14 @@
 5. A row that nobody deleted never vanishes, unless it or one of its ancestors lost a clash.
 6. Every row that was restored or hidden is explained.
 7. However the network loses, repeats or delays messages, nodes that can reach each other end up with all of each other's changes.
+
+## Other rules
+- A deletion counts as deleting each row that it takes with it, so each of those can have a clash of its own.
+- A child that's added to a restored parent has no clash with the deletions that its node knew of, even on a `deletion-wins` reference. It keeps the parent restored.
+- A hidden row is hidden for good, and restores none of its parents. It's still explained if it was also deleted.
+- A name that's no longer visible can be inserted again. That makes a new row, without the old one's children.
+- Rows can't be updated.
+- A name of a node, table, column or row is one word with none of `@ = . :`. A table has to be declared before a reference names it.
+- A text column or an optional reference that an insert leaves out is printed blank.
+- Tables are printed in the order of their declarations, and rows in the byte order of their names. Control characters in a value are printed as U+FFFD.
+- A cut also drops the messages that were on their way across it.
