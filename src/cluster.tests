@@ -8,8 +8,7 @@ fn Cluster.add(edit self, node: Size) -> ChangeId {
 }
 
 test "every change reaches every node, however bad the network" (faults: Faults, seed: Int) {
-  // Each message must get through both ways, so the worst loss has a test of its own below.
-  var cluster = Cluster.new(3, Faults { ..faults, loss: faults.loss * 9 / 10 }, seed)
+  var cluster = Cluster.new(3, faults, seed)
   rows = [cluster.add(0), cluster.add(1), cluster.add(2), cluster.add(2)]
   cluster.sync()
   expect cluster.nodes.all(node => node.view.visible == Set.of(rows))
