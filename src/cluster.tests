@@ -1,5 +1,5 @@
 import random
-import ./change { ChangeId, Content, Link }
+import ./change { ChangeId, Content }
 import ./explain { Explanations }
 import ./model { Model, Outcome, Parent }
 
@@ -65,16 +65,14 @@ fn choose(node: Node, choice: u8) -> ChangeId? {
 
 fn Trial.insert(edit self, office: Office, choices: [Choice?]) {
   edit node = @cluster.nodes[office]
-  parents = choices.filter_map(choice => {
-    Parent { id: try choose(node, try choice?.row), child_wins: try choice?.child_wins }
-  })
+  var parents = List<Parent>()
+  for at, maybe_choice in choices {
+    if maybe_choice is some(choice) and choose(node, choice.row) is some(id) {
+      parents.push(Parent { column: "parent{at}", id, child_wins: choice.child_wins })
+    }
+  }
 
-  links = parents.map(parent => Link {
-    column: "parent",
-    parent: parent.id,
-    policy: if parent.child_wins { :child_wins } else { :deletion_wins },
-  })
-
+  links = parents.map(parent => parent.link())
   @model.insert(office, changes_of(node), parents)
   _ = node.insert(Content { table: "t", name: "r", links })
 }
@@ -111,7 +109,8 @@ fn Trial.check(self) {
   }
 }
 
-// Just the restored and hidden rows are explained, each has a cause, and every reason is true.
+// Just the restored and hidden rows are explained, each has a cause, every reason is true, and none
+// is left out.
 fn Trial.check_explanations(self, explanations: Explanations, outcome: Outcome) {
   expect Set.of(explanations.restored.keys()) == outcome.restored
   expect Set.of(explanations.hidden.keys()) == outcome.hidden
@@ -119,11 +118,13 @@ fn Trial.check_explanations(self, explanations: Explanations, outcome: Outcome) 
     expect reasons.any(reason => reason is :deleted(_))
       and reasons.any(reason => reason is :needed(_, _, _))
     expect reasons.all(reason => @model.confirms(outcome, row, reason))
+    expect reasons == @model.why_restored(outcome, row)
   }
 
   for row, reasons in explanations.hidden {
     expect reasons.any(reason => reason is :lost_clash(_, _) | :parent_hidden(_))
     expect reasons.all(reason => @model.confirms(outcome, row, reason))
+    expect reasons == @model.why_hidden(outcome, row)
   }
 }
 

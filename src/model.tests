@@ -1,9 +1,17 @@
 // A slow model of the rules, for tests. It calls none of the code that it checks. It has no version
 // vectors and relies on no order: each write remembers the whole set of writes that its node had.
-import ./change { ChangeId }
-import ./explain { Reason }
+import ./change { ChangeId, Link }
+import ./explain { Need, Reason }
 
-pub data Parent { id: ChangeId, child_wins: Bool }
+pub data Parent { column: Text, id: ChangeId, child_wins: Bool }
+
+pub fn Parent.link(self) -> Link {
+  Link {
+    column: @column,
+    parent: @id,
+    policy: if @child_wins { :child_wins } else { :deletion_wins },
+  }
+}
 
 data Write { knew: Set<ChangeId>, parents: List<Parent> = [], deleted: Set<ChangeId>? = none }
 
@@ -57,9 +65,13 @@ pub fn Model.confirms(self, outcome: Outcome, row: ChangeId, reason: Reason) -> 
       outcome.hidden.has(link.parent) and @has_parent_in(row, Set.of([link.parent]))
     :lost_clash(link, write) => outcome.known.has(write)
       and @clashes(row, link.parent, write)
-      and @writes[row].parents.has(Parent { id: link.parent, child_wins: false })
+      and @writes[row].parents.has(Parent {
+        column: link.column,
+        id: link.parent,
+        child_wins: false,
+      })
     :needed(child, link, need) => {
-      parent = Parent { id: row, child_wins: link.policy is :child_wins }
+      parent = Parent { column: link.column, id: row, child_wins: link.policy is :child_wins }
       deletions = outcome.known.filter(write => @deletes(write, row))
       is_restored = outcome.restored.has(child)
       outcome.visible.has(child) and @writes[child].parents.has(parent) and match need {
@@ -71,6 +83,48 @@ pub fn Model.confirms(self, outcome: Outcome, row: ChangeId, reason: Reason) -> 
       }
     }
   }
+}
+
+// Every deletion of the row, and then every visible row that points to it.
+pub fn Model.why_restored(self, outcome: Outcome, row: ChangeId) -> List<Reason> {
+  deletions = @deletions_of(outcome, row)
+  var reasons: List<Reason> = deletions.map(write => :deleted(write))
+  for child in outcome.visible.keys().sorted() {
+    for parent in @writes[child].parents.filter(parent => parent.id == row) {
+      need: Need = if outcome.restored.has(child) {
+        :also_restored
+      } else if deletions.all(write => @writes[child].knew.has(write)) {
+        :added_later
+      } else {
+        :won_clash
+      }
+
+      reasons.push(:needed(child, parent.link(), need))
+    }
+  }
+
+  reasons
+}
+
+// Every clash that the row lost and every hidden parent, by column, and then its own deletions.
+pub fn Model.why_hidden(self, outcome: Outcome, row: ChangeId) -> List<Reason> {
+  var reasons = List<Reason>()
+  for parent in @writes[row].parents {
+    for write in outcome.known.keys().sorted() {
+      if not parent.child_wins and @clashes(row, parent.id, write) {
+        reasons.push(:lost_clash(parent.link(), write))
+      }
+    }
+
+    if outcome.hidden.has(parent.id) { reasons.push(:parent_hidden(parent.link())) }
+  }
+
+  for write in @deletions_of(outcome, row) { reasons.push(:deleted(write)) }
+  reasons
+}
+
+fn Model.deletions_of(self, outcome: Outcome, row: ChangeId) -> List<ChangeId> {
+  outcome.known.keys().filter(write => @deletes(write, row)).sorted()
 }
 
 fn Model.clashes(self, child: ChangeId, parent: ChangeId, write: ChangeId) -> Bool {
