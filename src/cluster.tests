@@ -73,8 +73,8 @@ fn Trial.insert(edit self, office: Office, choices: [Choice?]) {
   }
 
   links = parents.map(parent => parent.link())
-  @model.insert(office, changes_of(node), parents)
-  _ = node.insert(Content { table: "t", name: "r", links })
+  id = @model.insert(office, changes_of(node), parents)
+  expect node.insert(Content { table: "t", name: "r", links }) == id
 }
 
 fn Trial.run(edit self, steps: [Step]) {
@@ -82,7 +82,7 @@ fn Trial.run(edit self, steps: [Step]) {
     match step {
       :insert(office, first, second) => @insert(office, [first, second])
       :delete(office, choice) => if choose(@cluster.nodes[office], choice) is some(target) {
-        @model.delete(office, changes_of(@cluster.nodes[office]), target)
+        _ = @model.delete(office, changes_of(@cluster.nodes[office]), target)
         @cluster.nodes[office].delete(target)
       }
       :cut(office) => @cluster.network.cut([office])

@@ -1,5 +1,6 @@
 // These tests run the real main on a simulated machine.
 import server/scenarios { CommandResult, run_command }
+import ./model_script { ModelScript }
 
 const offices: [u8] = embed "../examples/offices.txt"
 
@@ -54,6 +55,98 @@ test "the offices end up the same, whatever the network does" (faults: Faults, s
     """
 
   with_tool(() => expect run_command(arguments, input: offices) == CommandResult { stdout })
+}
+
+fn expect_as_modeled(modeled: ModelScript, arguments: Str) {
+  expect run_command(arguments, input: modeled.lines.join("\n"))
+    == CommandResult { stdout: modeled.printed.join("\n") }
+}
+
+type NodeCount = Int where 1 <= it <= 8
+
+test "a random script prints just what the model says, whatever the network does" (
+  seed: Int,
+  node_count: NodeCount,
+  faults: Faults,
+) with scenarios {
+  arguments =
+    "--seed={seed} --loss {faults.loss} --duplication {faults.duplication} --delay {faults.delay}"
+  with_tool(() => expect_as_modeled(ModelScript.new(seed, node_count, 30), arguments))
+}
+
+test "long scripts with many clashes print just what the model says" with scenarios {
+  var printed = ""
+  with_tool(
+    () => for seed in 0..60 {
+      modeled = ModelScript.new(seed, 2 + seed % 4, 100)
+      expect_as_modeled(modeled, "--seed {seed}")
+      printed.add(modeled.printed.join(""))
+    }
+  )
+
+  // The scripts are only of use while they reach every kind of reason.
+  for words in [
+    "along with", "restored too", "after it was", "is child-wins", "is deletion-wins", "is hidden",
+  ] {
+    expect printed.count(words) > 20
+  }
+}
+
+test "each of a row's references has its own policy and its own column" with scenarios {
+  var references = [
+    "reference lines.order -> orders child-wins",
+    "reference lines.product -> products deletion-wins",
+  ]
+
+  is_swapped = each(false, true)
+  if is_swapped { references.reverse() }
+  script_text = """
+    nodes paris tokyo
+    table orders
+    table products
+    table lines
+    {references.join("\n")}
+    paris: insert orders o1
+    paris: insert orders o2
+    paris: insert products lamp
+    paris: insert products tea
+    sync
+    paris: delete orders o1
+    paris: delete products lamp
+    tokyo: insert lines kept order=o1 product=tea
+    tokyo: insert lines lost order=o2 product=lamp
+    sync
+    """
+
+  lines = if is_swapped {
+    "lines  product  order\n-----  -------  -----\nkept   tea      o1\n"
+  } else {
+    "lines  order  product\n-----  -----  -------\nkept   o1     tea\n"
+  }
+
+  stdout = """
+    == Line 16: paris, tokyo ==
+
+    orders
+    ------
+    o1      (restored)
+    o2
+
+    products
+    --------
+    tea
+
+    {lines}
+    Restored orders o1:
+      paris deleted it (change paris.5)
+      lines kept needs it, since tokyo added that row meanwhile, and lines.order is child-wins
+
+    Hidden lines lost:
+      tokyo added it while paris deleted products lamp (change paris.6), and lines.product is deletion-wins
+
+    """
+
+  with_tool(() => expect run_command("", input: script_text) == CommandResult { stdout })
 }
 
 test "nodes that differ are printed apart" with scenarios {

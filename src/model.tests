@@ -28,15 +28,22 @@ pub fn Model.new() -> Model { Model {} }
 
 pub fn Model.all_writes(self) -> Set<ChangeId> { Set.of(@writes.keys()) }
 
-fn Model.record(edit self, node: Size, take write: Write) {
-  @writes[ChangeId { node, number: @writes.count((id, _) => id.node == node) + 1 }] = write
+fn Model.record(edit self, node: Size, take write: Write) -> ChangeId {
+  id = ChangeId { node, number: @writes.count((other, _) => other.node == node) + 1 }
+  @writes[id] = write
+  id
 }
 
-pub fn Model.insert(edit self, node: Size, known: Set<ChangeId>, parents: List<Parent>) {
+pub fn Model.insert(
+  edit self,
+  node: Size,
+  known: Set<ChangeId>,
+  parents: List<Parent>,
+) -> ChangeId {
   @record(node, Write { knew: known, parents })
 }
 
-pub fn Model.delete(edit self, node: Size, known: Set<ChangeId>, target: ChangeId) {
+pub fn Model.delete(edit self, node: Size, known: Set<ChangeId>, target: ChangeId) -> ChangeId {
   deleted =
     grow(Set.of([target]), @outcome(known).visible, (id, so_far) => @has_parent_in(id, so_far))
   @record(node, Write { knew: known, deleted })

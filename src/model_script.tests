@@ -1,0 +1,248 @@
+// Writes a random script, and works out from the model just what the command has to print for it.
+// It calls none of the program, and never looks at a node: after a `sync`, each node has all that
+// the nodes on its side of the cuts had.
+import random
+import ./change { ChangeId }
+import ./explain { Reason }
+import ./model { Model, Outcome, Parent }
+
+const table_count = 3
+
+// Table 0 is called t0, and so on. Each has a text column called note, and then its references.
+data Reference { column: Text, parent_table: Int, child_wins: Bool, is_optional: Bool }
+
+data Inserted { table: Int, name: Text, note: Text, parents: List<Parent> }
+
+pub type ModelScript {
+  pub readonly lines: List<Text> = [],
+  pub readonly printed: List<Text> = [],  // What each `show` prints.
+  rng: random.Rng,
+  references: List<List<Reference>> = [],  // By table.
+  known: List<Set<ChangeId>>,              // By node.
+  sides: List<Int>,                        // By node.
+  model: Model = Model.new(),
+  rows: Map<ChangeId, Inserted> = Map(),
+  targets: Map<ChangeId, ChangeId> = Map(),  // The row that each deletion named.
+}
+
+pub fn ModelScript.new(seed: Int, node_count: Size, step_count: Size) -> ModelScript {
+  var script = ModelScript {
+    rng: random.new(seed),
+    known: List.filled(node_count, Set<ChangeId>()),
+    sides: List.filled(node_count, 0),
+  }
+
+  script.declare()
+  for _ in 0..step_count { script.add_step() }
+  script.heal()
+  script.sync()
+  script.show()
+  script
+}
+
+fn node_names(nodes: [Int], separator: Str) -> Text { nodes.map(node => "n{node}").join(separator) }
+
+fn change_name(id: ChangeId) -> Text { "n{id.node}.{id.number}" }
+
+fn policy_word(child_wins: Bool) -> Str {
+  if child_wins { "child-wins" } else { "deletion-wins" }
+}
+
+fn ModelScript.all_nodes(self) -> List<Int> { List.filled_by(@known.size, node => node) }
+
+fn ModelScript.declare(edit self) {
+  @lines.push("nodes {node_names(@all_nodes(), " ")}")
+  for table in 0..table_count { @lines.push("table t{table} note") }
+  for table in 0..table_count {
+    @references.push([])
+    for column in ["a", "b", "c"].first_items(table + @rng.below(2)) {
+      parent_table = @rng.below(table_count)
+      child_wins = @rng.chance(0.6)
+
+      // A circle of required references would leave no way to insert the first row.
+      is_optional = parent_table >= table or @rng.chance(0.3)
+      @references[table].push(Reference { column, parent_table, child_wins, is_optional })
+      policy = policy_word(child_wins) + if is_optional { " optional" } else { "" }
+      @lines.push("reference t{table}.{column} -> t{parent_table} {policy}")
+    }
+  }
+}
+
+fn ModelScript.add_step(edit self) {
+  node = @rng.below(@known.size)
+  match @rng.below(20) {
+    0..=10 => @insert(node)
+    11..=13 => @delete(node)
+    14 => @cut()
+    15 => @heal()
+    16 => @show()
+    else => @sync()
+  }
+}
+
+fn ModelScript.visible_in(self, outcome: Outcome, table: Int) -> List<ChangeId> {
+  @in_order(outcome.visible.filter(id => @rows[id].table == table))
+}
+
+// There are few names, so that nodes often use the same one.
+fn ModelScript.insert(edit self, node: Int) {
+  outcome = @model.outcome(@known[node])
+  table = @rng.below(table_count)
+  name = "r{@rng.below(12)}"
+  if @visible_in(outcome, table).any(id => @rows[id].name == name) { return }
+
+  note = if @rng.chance(0.5) { "x{@lines.size}" } else { "" }
+  var assignments: List<Text> = if note.is_empty() { [] } else { ["note={note}"] }
+  var parents = List<Parent>()
+  for reference in copy @references[table] {
+    if reference.is_optional and @rng.chance(0.3) { continue }
+    candidates = @visible_in(outcome, reference.parent_table)
+    if @rng.choice(candidates) is some(id) {
+      parents.push(Parent { column: reference.column, id, child_wins: reference.child_wins })
+      assignments.push("{reference.column}={@script_name(outcome, id)}")
+    } else if not reference.is_optional {
+      return
+    }
+  }
+
+  @rng.shuffle(edit assignments)
+  @lines.push("n{node}: insert t{table} {name} {assignments.join(" ")}")
+  id = @model.insert(node, @known[node], parents)
+  @rows[id] = Inserted { table, name, note, parents }
+  @known[node].add(id)
+}
+
+fn ModelScript.delete(edit self, node: Int) {
+  outcome = @model.outcome(@known[node])
+  target = @rng.choice(outcome.visible.keys().sorted()) else return
+  @lines.push("n{node}: delete t{@rows[target].table} {@script_name(outcome, target)}")
+  id = @model.delete(node, @known[node], target)
+  @targets[id] = target
+  @known[node].add(id)
+}
+
+fn ModelScript.cut(edit self) {
+  count = 1 + @rng.below(@known.size)
+  nodes = @rng.sample(@all_nodes(), count)
+  @lines.push("cut {node_names(nodes, " ")}")
+  for node in nodes { @sides[node] = @lines.size }
+}
+
+fn ModelScript.heal(edit self) {
+  @lines.push("heal")
+  @sides = List.filled(@known.size, 0)
+}
+
+fn ModelScript.sync(edit self) {
+  @lines.push("sync")
+  for node, side in @sides {
+    for other, other_side in @sides {
+      if side == other_side { @known[node] = @known[node].union(@known[other]) }
+    }
+  }
+}
+
+fn ModelScript.show(edit self) {
+  @lines.push("show")
+  groups = @all_nodes().group_by(node => @describe(@model.outcome(@known[node])))
+  for text, nodes in groups {
+    @printed.push("== Line {@lines.size}: {node_names(nodes, ", ")} ==\n\n{text}")
+  }
+}
+
+// Returns the row's name, with its id if another of these rows has that name in that table.
+fn ModelScript.name_among(self, ids: Set<ChangeId>, id: ChangeId) -> Text {
+  row = @rows[id]
+  is_shared = @rows.any((other_id, other) => {
+    other_id != id and ids.has(other_id) and other.table == row.table and other.name == row.name
+  })
+
+  if is_shared { "{row.name}@{change_name(id)}" } else { row.name }
+}
+
+fn ModelScript.script_name(self, outcome: Outcome, id: ChangeId) -> Text {
+  @name_among(outcome.visible, id)
+}
+
+fn ModelScript.full_name(self, outcome: Outcome, id: ChangeId) -> Text {
+  "t{@rows[id].table} {@name_among(outcome.known, id)}"
+}
+
+fn ModelScript.in_order(self, ids: Set<ChangeId>) -> List<ChangeId> {
+  ids.keys().sorted().sorted_by(id => (@rows[id].table, copy @rows[id].name))
+}
+
+fn ModelScript.describe(self, outcome: Outcome) -> Text {
+  tables = List.filled_by(table_count, table => @table(outcome, table))
+  restored = @in_order(outcome.restored)
+    .map(id => @paragraph(outcome, "Restored", id, @model.why_restored(outcome, id)))
+  hidden = @in_order(outcome.hidden)
+    .map(id => @paragraph(outcome, "Hidden", id, @model.why_hidden(outcome, id)))
+  (tables + restored + hidden).join("\n")
+}
+
+fn ModelScript.table(self, outcome: Outcome, table: Int) -> Text {
+  var heading: List<Text> = ["t{table}", "note"]
+  for reference in @references[table] { heading.push(reference.column) }
+  var grid: List<List<Text>> = [heading + [""], heading.map(title => "-".repeat(title.size)) + [""]]
+  for id in @visible_in(outcome, table) {
+    var cells: List<Text> = [@name_among(outcome.known, id), @rows[id].note]
+    for reference in @references[table] {
+      parent = @rows[id].parents.first_where(parent => parent.column == reference.column)
+      cells.push(parent.map(found => @name_among(outcome.known, found.id)) else "")
+    }
+
+    cells.push(if outcome.restored.has(id) { "(restored)" } else { "" })
+    grid.push(cells)
+  }
+
+  line_up(grid) + if grid.size == 2 { "(no rows)\n" } else { "" }
+}
+
+fn line_up(grid: [List<Text>]) -> Text {
+  var text = ""
+  for cells in grid {
+    var line = ""
+    for at, cell in cells {
+      width = grid.map(row => row[at].size).max() else 0
+      line.add(cell.pad_end(width + 2))
+    }
+
+    text.add("{line.trim_end()}\n")
+  }
+
+  text
+}
+
+fn ModelScript.paragraph(
+  self,
+  outcome: Outcome,
+  fate: Str,
+  id: ChangeId,
+  reasons: [Reason],
+) -> Text {
+  "{fate} {@full_name(outcome, id)}:\n"
+    + reasons.map(reason => "  {@sentence(outcome, id, reason)}\n").join("")
+}
+
+fn ModelScript.sentence(self, outcome: Outcome, id: ChangeId, reason: Reason) -> Text {
+  match reason {
+    :deleted(write) => "n{write.node} deleted it{@details(outcome, write, id)}"
+    :parent_hidden(link) => "its {link.column}, {@full_name(outcome, link.parent)}, is hidden"
+    :lost_clash(link, write) => "n{id.node} added it while n{write.node} deleted "
+      + "{@full_name(outcome, link.parent)}{@details(outcome, write, link.parent)}, "
+      + "and t{@rows[id].table}.{link.column} is deletion-wins"
+    :needed(child, link, need) => "{@full_name(outcome, child)} needs it, since " + match need {
+      :also_restored => "that row was restored too"
+      :added_later => "n{child.node} added that row after it was restored"
+      :won_clash => "n{child.node} added that row meanwhile, and t{@rows[child].table}.{link.column} is child-wins"
+    }
+  }
+}
+
+// Says which deletion took the row, and which row it named if that was another.
+fn ModelScript.details(self, outcome: Outcome, write: ChangeId, row: ChangeId) -> Text {
+  target = @targets[write]
+  along_with = if target == row { "" } else { " along with {@full_name(outcome, target)}" }
+  "{along_with} (change {change_name(write)})"
+}
