@@ -7,9 +7,17 @@ fn Cluster.add(edit self, node: Size) -> ChangeId {
   @nodes[node].insert(Content { table: "t", name: "r" })
 }
 
-test "every change reaches every node, however bad the network" (faults: Faults, seed: Int) {
-  var cluster = Cluster.new(3, faults, seed)
-  rows = [cluster.add(0), cluster.add(1), cluster.add(2), cluster.add(2)]
+const max_nodes = 9
+
+type NodeCount = Int where 3 <= it <= max_nodes
+
+test "every change reaches every node, however bad the network" (
+  node_count: NodeCount,
+  faults: Faults,
+  seed: Int,
+) {
+  var cluster = Cluster.new(node_count, faults, seed)
+  rows = List.filled_by(node_count, node => cluster.add(node)) + [cluster.add(2)]
   cluster.sync()
   expect cluster.nodes.all(node => node.view.visible == Set.of(rows))
 }
@@ -33,6 +41,41 @@ test "a node passes on the changes of one that's now cut off" {
   expect cluster.nodes[2].shows(row)
 }
 
+// This never calls `sync`, so it doesn't rely on the cluster to say when it's done.
+test "on a perfect network, any two nodes that are left alone catch up in a round for each node" {
+  for node_count in 2..=max_nodes {
+    for a in 0..node_count {
+      for b in 0..a {
+        var cluster = Cluster.new(node_count, Faults {}, 1)
+        for _ in 0..a + b { cluster.tick() }
+        cluster.network.cut([a, b])
+        rows = List.filled_by(node_count, node => cluster.add(node))
+        for _ in 0..node_count { cluster.tick() }
+        pair = Set.of([rows[a], rows[b]])
+        for node in cluster.nodes {
+          is_in_pair = node.id == a or node.id == b
+          expect node.view.visible == if is_in_pair { pair } else { Set.of(rows).difference(pair) }
+        }
+      }
+    }
+  }
+}
+
+test "changes are handed down a line of forty nodes, of which only neighbors ever meet" {
+  var cluster = Cluster.new(40, Faults { loss: 30, duplication: 30, delay: 30 }, 1)
+  for node in 0..40 { cluster.network.cut([node]) }
+  rows = List.filled_by(40, node => cluster.add(node))
+  for node in 1..40 {
+    cluster.network.cut([node - 1, node])
+    cluster.sync()
+    expect cluster.nodes[node].view.visible == Set.of(rows[..node + 1])
+  }
+
+  cluster.network.heal()
+  cluster.sync()
+  expect cluster.nodes.all(node => node.view.visible == Set.of(rows))
+}
+
 test "a lone node has nobody to ask" {
   var cluster = Cluster.new(1, Faults {}, 1)
   _ = cluster.add(0)
@@ -41,18 +84,35 @@ test "a lone node has nobody to ask" {
   expect cluster.network.counts.sent == 0
 }
 
-type Office = Int where 0 <= it < 3
+// In a smaller cluster, this counts round the nodes that there are.
+type Office = Int where 0 <= it < max_nodes
 
 // A row is chosen by counting round those that its office can see.
 data Choice { row: u8, child_wins: Bool }
-type Step = insert(Office, Choice?, Choice?) | delete(Office, u8) | cut(Office) | heal | tick | sync
+
+type Step =
+  | insert(Office, Choice?, Choice?)
+  | delete(Office, u8)
+  | cut(List<Office>)
+  | heal
+  | tick
+  | sync
 
 // A cluster and the model, which are given the same writes.
-type Trial { cluster: Cluster, model: Model = Model.new() }
-
-fn Trial.new(seed: Int) -> Trial {
-  Trial { cluster: Cluster.new(3, Faults { loss: 20, duplication: 20, delay: 40 }, seed) }
+type Trial {
+  cluster: Cluster,
+  model: Model = Model.new(),
+  sides: List<Int>,  // Nodes should reach each other just if they have the same number here.
 }
+
+fn Trial.new(node_count: NodeCount, seed: Int) -> Trial {
+  Trial {
+    cluster: Cluster.new(node_count, Faults { loss: 20, duplication: 20, delay: 40 }, seed),
+    sides: List.filled(node_count, 0),
+  }
+}
+
+fn Trial.node_of(self, office: Office) -> Size { office % @sides.size }
 
 fn changes_of(node: Node) -> Set<ChangeId> {
   Set.of(node.history.rows.keys() + node.history.deletions.keys())
@@ -63,7 +123,7 @@ fn choose(node: Node, choice: u8) -> ChangeId? {
   if rows.is_empty() { none } else { rows[Int(choice) % rows.size] }
 }
 
-fn Trial.insert(edit self, office: Office, choices: [Choice?]) {
+fn Trial.insert(edit self, office: Size, choices: [Choice?]) {
   edit node = @cluster.nodes[office]
   var parents = List<Parent>()
   for at, maybe_choice in choices {
@@ -77,25 +137,63 @@ fn Trial.insert(edit self, office: Office, choices: [Choice?]) {
   expect node.insert(Content { table: "t", name: "r", links }) == id
 }
 
+fn Trial.delete(edit self, office: Size, choice: u8) {
+  edit node = @cluster.nodes[office]
+  target = choose(node, choice) else return
+  _ = @model.delete(office, changes_of(node), target)
+  node.delete(target)
+}
+
+fn Trial.cut(edit self, nodes: [Size]) {
+  @cluster.network.cut(nodes)
+  side = (@sides.max() else 0) + 1
+  for node in nodes { @sides[node] = side }
+}
+
+fn Trial.heal(edit self) {
+  @cluster.network.heal()
+  for edit side in @sides { side = 0 }
+}
+
+// Returns, for each node, all the changes on its side of the cuts.
+fn Trial.within_reach(self) -> List<Set<ChangeId>> {
+  @sides.map(side => {
+    Set.of(@cluster.nodes.flat_map(node => if @sides[node.id] == side {
+      changes_of(node).keys()
+    } else {
+      []
+    }))
+  })
+}
+
+fn Trial.tick(edit self) {
+  within_reach = @within_reach()
+  @cluster.tick()
+  expect @cluster.nodes.all(node => within_reach[node.id].has_all(changes_of(node)))
+}
+
+fn Trial.sync(edit self) {
+  within_reach = @within_reach()
+  @cluster.sync()
+  expect @cluster.nodes.map(node => changes_of(node)) == within_reach
+}
+
 fn Trial.run(edit self, steps: [Step]) {
   for step in steps {
     match step {
-      :insert(office, first, second) => @insert(office, [first, second])
-      :delete(office, choice) => if choose(@cluster.nodes[office], choice) is some(target) {
-        _ = @model.delete(office, changes_of(@cluster.nodes[office]), target)
-        @cluster.nodes[office].delete(target)
-      }
-      :cut(office) => @cluster.network.cut([office])
-      :heal => @cluster.network.heal()
-      :tick => @cluster.tick()
-      :sync => @cluster.sync()
+      :insert(office, first, second) => @insert(@node_of(office), [first, second])
+      :delete(office, choice) => @delete(@node_of(office), choice)
+      :cut(offices) => @cut(offices.map(office => @node_of(office)))
+      :heal => @heal()
+      :tick => @tick()
+      :sync => @sync()
     }
 
     @check()
   }
 
-  @cluster.network.heal()
-  @cluster.sync()
+  @heal()
+  @sync()
   @check()
   expect @cluster.nodes.all(node => changes_of(node) == @model.all_writes())
   expect @cluster.nodes.all(node => explain.explain(node) == explain.explain(@cluster.nodes[0]))
@@ -128,8 +226,12 @@ fn Trial.check_explanations(self, explanations: Explanations, outcome: Outcome) 
   }
 }
 
-test "every node matches the model after every step" (steps: List<Step>, seed: Int) {
-  var trial = Trial.new(seed)
+test "every node matches the model after every step" (
+  node_count: NodeCount,
+  steps: List<Step>,
+  seed: Int,
+) {
+  var trial = Trial.new(node_count, seed)
   trial.run(steps)
 }
 
@@ -142,11 +244,11 @@ fn random_choice(edit rng: random.Rng) -> Choice? {
 }
 
 fn random_step(edit rng: random.Rng) -> Step {
-  office = Office(rng.below(3))
+  office = Office(rng.below(max_nodes))
   match rng.below(20) {
     0..=8 => :insert(office, random_choice(edit rng), random_choice(edit rng))
     9..=11 => :delete(office, u8(rng.below(256)))
-    12 => :cut(office)
+    12 => :cut([office] + List.filled_by(rng.below(4), _ => Office(rng.below(max_nodes))))
     13 | 14 => :heal
     15 => :sync
     else => :tick
@@ -155,14 +257,15 @@ fn random_step(edit rng: random.Rng) -> Step {
 
 // Generated lists of steps seldom have a clash, so these are longer, and are mixed to have many.
 test "every node matches the model through long runs with many clashes" {
+  (node_count, runs) = each((3, 200), (4, 30), (6, 30), (9, 30))
   var restored = 0, hidden = 0
-  for seed in 0..200 {
-    var rng = random.new(seed), trial = Trial.new(seed)
+  for seed in 0..runs {
+    var rng = random.new(seed), trial = Trial.new(NodeCount(node_count), seed)
     trial.run(List.filled_by(80, _ => random_step(edit rng)))
     outcome = trial.model.outcome(trial.model.all_writes())
     restored += outcome.restored.size
     hidden += outcome.hidden.size
   }
 
-  expect restored > 200 and hidden > 200
+  expect restored > runs and hidden > runs
 }
