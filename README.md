@@ -77,11 +77,9 @@ These hold of every node, after any inserts, deletions and merges:
 - The visible and hidden rows are exactly those that the three rules above give. So a restored parent has its ancestors, and a deleted row that no visible row needs stays deleted.
 - Two nodes with the same changes have the same visible rows and the same hidden rows, in whatever order the changes came.
 - A node's own insert is visible at once, and no other row comes or goes. Its own deletion removes the row at once and makes none appear, and any other row that goes has lost a parent or had been restored.
-- A node never loses or alters a change that it has taken in.
+- A node can always take in its own new change, and never loses or alters one that it has taken in.
 
 ## What's only tested
 - That changes get through the faulty network, and that each records correctly which others its node knew of. The proofs take that record as given. Three nodes are compared with an independent model after each step of random runs.
 - That just the restored and hidden rows are explained, and that each reason is true, against the same model.
 - Reading scripts, finding rows by name, giving each reference its declared policy, and the printed text.
-
-That a node can take in its own new change is checked at run time, on every write.

@@ -32,6 +32,29 @@ pub spec fn keeps_every_change(before: History, after: History) -> Bool {
     and every id, deletion in before.deletions { after.deletions.get(id) == deletion }
 }
 
+// This is its author's next change, and all that it builds on is here.
+pub spec fn can_take(history: History, change: Change) -> Bool {
+  stamp = change.stamp()
+  stamp.id.number == history.version.count(stamp.id.node) + 1
+    and (every node, count in stamp.seen.counts { count <= history.version.count(node) })
+    and match change {
+      :insert(row) => every link in row.content.links { history.rows.has(link.parent) }
+      :delete(deletion) => every id in deletion.rows { history.rows.has(id) }
+    }
+}
+
+// `after` has this change and all that `before` had, and no others.
+pub spec fn adds_only(before: History, change: Change, after: History) -> Bool {
+  keeps_every_change(before, after) and match change {
+    :insert(row) => after.rows.get(row.stamp.id) == row
+      and (every id, _ in after.rows { id == row.stamp.id or before.rows.has(id) })
+      and identical(after.deletions, before.deletions)
+    :delete(deletion) => after.deletions.get(deletion.stamp.id) == deletion
+      and (every id, _ in after.deletions { id == deletion.stamp.id or before.deletions.has(id) })
+      and identical(after.rows, before.rows)
+  }
+}
+
 pub fn History.new() -> History { History {} }
 
 // Returns every row that has had this name in this table, whether or not it's visible.
@@ -39,8 +62,10 @@ pub fn History.rows_named(self, table: Str, name: Str) -> [ChangeId] {
   @by_name.get((table, name)) else []
 }
 
-// Says whether this is its author's next change, and all that it builds on is here.
-pub fn History.is_ready_for(self, change: Change) -> Bool {
+// This is false for a change that's already here or has come too early.
+fn History.is_ready_for(self, change: Change) -> Bool {
+  claim result == can_take(self, change)
+
   stamp = change.stamp()
   has_its_rows = match change {
     :insert(row) => row.content.links.all(link => @rows.has(link.parent))
@@ -50,14 +75,20 @@ pub fn History.is_ready_for(self, change: Change) -> Bool {
   stamp.id == @version.next_id(stamp.id.node) and @version.has_all(stamp.seen) and has_its_rows
 }
 
-// Returns false, and does nothing, for a change that's already here or has come too early.
+// Returns false, and does nothing, for a change that it isn't ready for.
 pub fn History.add(edit self, take change: Change) -> Bool {
-  claim result == (old self).is_ready_for(old change)
-  claim result or identical(self, old self)
-
-  claim keeps_every_change(old self, self)
+  claim result == can_take(old self, old change)
+  claim if result { adds_only(old self, old change, self) } else { identical(self, old self) }
 
   if not @is_ready_for(change) { return false }
+  @append(change)
+  true
+}
+
+pub fn History.append(edit self, take change: Change) {
+  proved require can_take(self, change)
+  claim adds_only(old self, old change, self)
+
   id = change.stamp().id
   @version.advance_to(id)
   match take change {
@@ -67,8 +98,6 @@ pub fn History.add(edit self, take change: Change) -> Bool {
     }
     :delete(deletion) => @deletions[id] = deletion
   }
-
-  true
 }
 
 // Returns what someone at this version lacks, in an order in which they can add it all.

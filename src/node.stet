@@ -48,7 +48,7 @@ pub fn Node.insert(edit self, take content: Content) -> ChangeId {
 
   stamp = @next_stamp()
   id = stamp.id
-  if not @history.add(:insert(Row { stamp, content })) { panic("a node's own change is ready") }
+  @history.append(:insert(Row { stamp, content }))
 
   // The row knows of every deletion here, and its parents are visible, so there's nothing to
   // resolve.
@@ -75,7 +75,7 @@ pub fn Node.delete(edit self, target: ChangeId) {
 
   deletion = Deletion { stamp: @next_stamp(), target, rows: @visible_subtree(target) }
   spec made = deletion
-  if not @history.add(:delete(deletion)) { panic("a node's own change is ready") }
+  @history.append(:delete(deletion))
   @view = view.resolve(@history)
   proof deletion_takes_effect(old self, made, @history, @view)
 }
@@ -91,6 +91,7 @@ spec fn is_subtree(node: Node, top: ChangeId, ids: [ChangeId]) -> Bool {
 
 fn Node.visible_subtree(self, top: ChangeId) -> List<ChangeId> {
   claim is_subtree(self, top, result)
+  claim every id in result { @shows(id) }
 
   var found = Set<ChangeId>()
   for at in 0..@history.rows.size {
