@@ -15,6 +15,14 @@ pub type History {
   }
   claim parents_come_first(@rows)
 
+  // The version counts just the changes that are here, and no id is used twice.
+  claim every id: ChangeId { has_change(self, id) == (id.number > 0 and @version.has(id)) }
+  claim every id, _ in @rows { not @deletions.has(id) }
+
+pub spec fn has_change(history: History, id: ChangeId) -> Bool {
+  history.rows.has(id) or history.deletions.has(id)
+}
+
 // This also means that rows never point to each other in a circle, even if their tables do.
 pub spec fn parents_come_first(rows: Map<ChangeId, Row>) -> Bool {
   every id, row in rows {

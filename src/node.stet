@@ -1,6 +1,6 @@
 // One writable copy of the tables. It takes writes without asking any other node.
 import ./change { Change, ChangeId, Content, Deletion, NodeId, Row, Stamp }
-import ./history { History, keeps_every_change }
+import ./history { History, adds_only, has_change, keeps_every_change }
 import ./view {
   View, follows_the_rules, has_references_intact, have_same_changes, has_parent_in, is_deleted,
   loses_a_clash, has_child_in,
@@ -34,6 +34,13 @@ pub fn Node.visible_named(self, table: Str, name: Str) -> List<ChangeId> {
   @history.rows_named(table, name).filter(id => @shows(id))
 }
 
+// The stamp has a new id of this node's, and has seen just the changes that the node has.
+pub spec fn is_next_stamp(node: Node, stamp: Stamp) -> Bool {
+  stamp.id.node == node.id and not has_change(node.history, stamp.id) and every id: ChangeId {
+    if id.number > 0 { stamp.seen.has(id) == has_change(node.history, id) }
+  }
+}
+
 fn Node.next_stamp(self) -> Stamp {
   Stamp { id: @history.version.next_id(@id), seen: @history.version }
 }
@@ -45,6 +52,11 @@ pub fn Node.insert(edit self, take content: Content) -> ChangeId {
   claim not (old self).history.rows.has(result)
   claim @history.rows.get(result) is some(row) and row.content == old content
   claim every id: ChangeId { @shows(id) == (id == result or (old self).shows(id)) }
+
+  // It's the only change that's made, and it records just what the node knew.
+  claim @history.rows.get(result) is some(row)
+    and adds_only(old @history, :insert(row), @history)
+    and is_next_stamp(old self, row.stamp)
 
   stamp = @next_stamp()
   id = stamp.id
@@ -59,6 +71,14 @@ pub fn Node.insert(edit self, take content: Content) -> ChangeId {
 // Deletes the row and every visible row below it.
 pub fn Node.delete(edit self, target: ChangeId) {
   proved require @shows(target)
+
+  // One change is made. It records just what the node knew, and just the rows that it showed from
+  // the target down.
+  claim @history.deletions.get((old @history).version.next_id(@id)) is some(made)
+    and adds_only(old @history, :delete(made), @history)
+    and is_next_stamp(old self, made.stamp)
+    and made.target == target
+    and is_subtree(old self, target, made.rows)
 
   // The row goes at once, even if it had been restored, and no row appears.
   claim not @shows(target)
@@ -80,9 +100,10 @@ pub fn Node.delete(edit self, target: ChangeId) {
   proof deletion_takes_effect(old self, made, @history, @view)
 }
 
-// Says whether a visible row is among `ids` just if it's the top or has a parent among them.
+// All of `ids` are visible, and a visible row is among them just if it's the top or has a parent
+// among them.
 spec fn is_subtree(node: Node, top: ChangeId, ids: [ChangeId]) -> Bool {
-  every id, row in node.history.rows {
+  (every id in ids { node.shows(id) }) and every id, row in node.history.rows {
     if node.shows(id) {
       ids.has(id) == (id == top or any link in row.content.links { ids.has(link.parent) })
     }
@@ -91,7 +112,6 @@ spec fn is_subtree(node: Node, top: ChangeId, ids: [ChangeId]) -> Bool {
 
 fn Node.visible_subtree(self, top: ChangeId) -> List<ChangeId> {
   claim is_subtree(self, top, result)
-  claim every id in result { @shows(id) }
 
   var found = Set<ChangeId>()
   for at in 0..@history.rows.size {
