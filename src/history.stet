@@ -2,6 +2,8 @@
 // a child never arrives before its parent, nor a deletion before the rows that it deletes.
 import ./change { Change, ChangeId, Deletion, Row, Version }
 
+part proofs/history
+
 pub type History {
   pub readonly version: Version = Version {},
   pub readonly rows: Map<ChangeId, Row> = Map(),  // These are in the order that they arrived.
@@ -21,6 +23,15 @@ pub type History {
 
 pub spec fn has_change(history: History, id: ChangeId) -> Bool {
   history.rows.has(id) or history.deletions.has(id)
+}
+
+pub spec fn change_at(history: History, id: ChangeId) -> Change? {
+  if history.rows.get(id) is some(row) { return :insert(row) }
+  :delete(try history.deletions.get(id))
+}
+
+pub spec fn holds(history: History, change: Change) -> Bool {
+  change_at(history, change.stamp().id) == change
 }
 
 // This also means that rows never point to each other in a circle, even if their tables do.
@@ -49,6 +60,53 @@ pub spec fn can_take(history: History, change: Change) -> Bool {
       :insert(row) => every link in row.content.links { history.rows.has(link.parent) }
       :delete(deletion) => every id in deletion.rows { history.rows.has(id) }
     }
+}
+
+// The change points to this row, or deletes it.
+pub spec fn names_row(change: Change, id: ChangeId) -> Bool {
+  match change {
+    :insert(row) => any link in row.content.links { link.parent == id }
+    :delete(deletion) => deletion.rows.has(id)
+  }
+}
+
+// The change can't be taken before the one that has this id.
+pub spec fn builds_on(change: Change, id: ChangeId) -> Bool {
+  stamp = change.stamp()
+  is_earlier = id.node == stamp.id.node and id.number < stamp.id.number
+  names_row(change, id) or (id.number > 0 and (is_earlier or stamp.seen.has(id)))
+}
+
+// All that each change builds on is in the history, or earlier in the list.
+pub spec fn is_in_order_for(history: History, changes: [Change]) -> Bool {
+  every at, change in changes {
+    change.stamp().id.number > 0 and every id: ChangeId {
+      if builds_on(change, id) {
+        has_change(history, id) or any i in 0..at { changes[i].stamp().id == id }
+      }
+    }
+  }
+}
+
+// Among the history and the list, no id stands for two different changes, or for both a deletion
+// and a row that's named.
+pub spec fn is_consistent_with(history: History, changes: [Change]) -> Bool {
+  every change in changes {
+    id = change.stamp().id
+    (not has_change(history, id) or holds(history, change))
+      and (every other, _ in history.deletions { not names_row(change, other) })
+      and every other in changes {
+        (other.stamp().id != id or other == change)
+          and (other is :insert(_) or not names_row(change, other.stamp().id))
+      }
+  }
+}
+
+// All that `after` has was in `before` or in the list.
+pub spec fn takes_only(before: History, changes: [Change], after: History) -> Bool {
+  every id: ChangeId {
+    if change_at(after, id) is some(change) { has_change(before, id) or changes.has(change) }
+  }
 }
 
 // `after` has this change and all that `before` had, and no others.

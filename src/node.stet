@@ -1,6 +1,9 @@
 // One writable copy of the tables. It takes writes without asking any other node.
 import ./change { Change, ChangeId, Content, Deletion, NodeId, Row, Stamp }
-import ./history { History, adds_only, has_change, keeps_every_change }
+import ./history {
+  History, adds_only, has_change, holds, is_consistent_with, is_in_order_for, keeps_every_change,
+  takes_only,
+}
 import ./view {
   View, follows_the_rules, has_references_intact, have_same_changes, has_parent_in, is_deleted,
   loses_a_clash, has_child_in,
@@ -134,10 +137,26 @@ fn Node.visible_subtree(self, top: ChangeId) -> List<ChangeId> {
 
 // Takes in other nodes' changes, and passes over any that it has or isn't ready for.
 pub fn Node.merge(edit self, take changes: List<Change>) {
+  // It takes in nothing else, and it takes in all of them if they come in order.
+  claim takes_only(old @history, old changes, @history)
+  spec are_in_order =
+    is_in_order_for(old @history, old changes) and is_consistent_with(old @history, old changes)
+  claim if are_in_order {
+    every change in old changes { holds(@history, change) }
+  }
+
   var has_news = false
-  for change in take changes {
+  for at, change in take changes {
     invariant keeps_every_change(old @history, @history)
     invariant has_news or identical(@history, old @history)
+    invariant takes_only(old @history, old changes, @history)
+    invariant if are_in_order {
+      every i in 0..at { holds(@history, (old changes)[i]) }
+    }
+
+    proof if are_in_order {
+      history.next_is_ready(old @history, old changes, at, @history)
+    }
 
     if @history.add(change) { has_news = true }
   }
