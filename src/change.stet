@@ -19,6 +19,21 @@ pub fn Version.has_all(self, other: Version) -> Bool {
   every node, count in other.counts { count <= @count(node) }
 }
 
+// No version can overflow an i128, so a proof can rely on a sort by this.
+pub fn Version.total(self) -> i128 {
+  claim never panics
+  claim result == @counts.sum()
+
+  var total: i128 = 0
+  for at, count in @counts {
+    invariant total == @counts[..at].sum() and 0 <= total <= at * (1 << 56)
+
+    total += count
+  }
+
+  total
+}
+
 pub fn Version.next_id(self, node: NodeId) -> ChangeId {
   ChangeId { node, number: @count(node) + 1 }
 }

@@ -21,6 +21,10 @@ pub type History {
   claim every id: ChangeId { has_change(self, id) == (id.number > 0 and @version.has(id)) }
   claim every id, _ in @rows { not @deletions.has(id) }
 
+  // A change's author had fewer changes than any history that has it.
+  claim every _, row in @rows { row.stamp.seen.counts.sum() < @version.counts.sum() }
+  claim every _, deletion in @deletions { deletion.stamp.seen.counts.sum() < @version.counts.sum() }
+
 pub spec fn has_change(history: History, id: ChangeId) -> Bool {
   history.rows.has(id) or history.deletions.has(id)
 }
@@ -81,9 +85,7 @@ pub spec fn builds_on(change: Change, id: ChangeId) -> Bool {
 pub spec fn is_in_order_for(history: History, changes: [Change]) -> Bool {
   every at, change in changes {
     change.stamp().id.number > 0 and every id: ChangeId {
-      if builds_on(change, id) {
-        has_change(history, id) or any i in 0..at { changes[i].stamp().id == id }
-      }
+      if builds_on(change, id) { has_change(history, id) or has_id(changes[..at], id) }
     }
   }
 }
@@ -155,6 +157,7 @@ pub fn History.append(edit self, take change: Change) {
   proved require can_take(self, change)
   claim adds_only(old self, old change, self)
 
+  proof fewer_of_each(change.stamp().seen.counts, @version.counts)
   id = change.stamp().id
   @version.advance_to(id)
   match take change {
@@ -166,19 +169,57 @@ pub fn History.append(edit self, take change: Change) {
   }
 }
 
+// How many changes its author had when it was made.
+pub spec fn depth(change: Change) -> Int { change.stamp().seen.counts.sum() }
+
+pub spec fn has_id(changes: [Change], id: ChangeId) -> Bool {
+  any change in changes { change.stamp().id == id }
+}
+
+// The list has just those of the history's changes that the version lacks.
+pub spec fn lists_the_rest(history: History, version: Version, changes: [Change]) -> Bool {
+  (every change in changes {
+    holds(history, change) and not version.has(change.stamp().id)
+  })
+    and every id: ChangeId {
+      if has_change(history, id) { version.has(id) or has_id(changes, id) }
+    }
+}
+
+pub spec fn is_sorted_by_depth(changes: [Change]) -> Bool {
+  every i, change in changes {
+    every j in 0..i { depth(changes[j]) <= depth(change) }
+  }
+}
+
 // Returns what someone at this version lacks, in an order in which they can add it all.
 pub fn History.changes_after(self, version: Version) -> List<Change> {
+  claim lists_the_rest(self, version, result) and is_sorted_by_depth(result)
+
   var changes = List<Change>()
   if version.has_all(@version) { return changes }
   for id, row in @rows {
+    invariant every change in changes { holds(self, change) and not version.has(change.stamp().id) }
+    invariant every done, _ in @rows {
+      _rest.has(done) or version.has(done) or has_id(changes, done)
+    }
+
     if not version.has(id) { changes.push(:insert(row)) }
   }
 
   for id, deletion in @deletions {
+    invariant every change in changes { holds(self, change) and not version.has(change.stamp().id) }
+    invariant every done, _ in @rows { version.has(done) or has_id(changes, done) }
+    invariant every done, _ in @deletions {
+      _rest.has(done) or version.has(done) or has_id(changes, done)
+    }
+
     if not version.has(id) { changes.push(:delete(deletion)) }
   }
 
+  prove lists_the_rest(self, version, changes)
+
   // A change's author had more changes than the author of any of those had.
-  changes.sort_by_int(change => change.stamp().seen.counts.sum())
+  changes.sort_by(change => change.stamp().seen.total())
   changes
 }

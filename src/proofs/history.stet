@@ -45,3 +45,14 @@ proof fn has_all_it_builds_on(history: History, change: Change) {
     prove count == 0 or builds_on(change, ChangeId { node, number: count })
   }
 }
+
+// A version that has no more of any node's changes has no more in all.
+proof fn fewer_of_each(fewer: [Size], more: [Size]) {
+  require every node, count in fewer { count <= (more.get(node) else 0) }
+  claim fewer.sum() <= more.sum()
+
+  if fewer.size > 0 {
+    last = fewer.size - 1
+    fewer_of_each(fewer[..last], more[..min(last, more.size)])
+  }
+}
