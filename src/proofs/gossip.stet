@@ -1,0 +1,55 @@
+// Why a node can take in the whole of a reply, however late that comes.
+part of gossip
+
+// A reply suits the node that asked, even if that has had more changes since.
+pub proof fn reply_is_sound(
+  peer: History,
+  version: Version,
+  changes: List<Change>,
+  asker: History,
+) {
+  require is_causal(peer), is_sound(asker, :have(version), peer)
+  require lists_the_rest(peer, version, changes), is_sorted_by_depth(changes)
+  claim is_sound(peer, :changes(changes), asker)
+
+  prove every at, change in changes {
+    every id: ChangeId {
+      if builds_on(change, id) { has_change(asker, id) or has_id(changes[..at], id) }
+    }
+  } by {
+    cause_comes_first(peer, version, changes, at, id)
+  }
+}
+
+// So the node that asked can take in all of a reply.
+pub proof fn reply_is_consistent(peer: History, changes: List<Change>, asker: History) {
+  require agree(peer, asker), every change in changes { holds(peer, change) }
+  claim is_consistent_with(asker, changes)
+
+  prove every change in changes {
+    every id: ChangeId {
+      if names_row(change, id) { peer.rows.has(id) }
+    }
+  }
+}
+
+proof fn cause_comes_first(
+  peer: History,
+  version: Version,
+  changes: List<Change>,
+  at: Int,
+  cause: ChangeId,
+) {
+  require is_causal(peer), lists_the_rest(peer, version, changes), is_sorted_by_depth(changes)
+  require 0 <= at < changes.size, builds_on(changes[at], cause)
+  claim cause.number > 0 and (version.has(cause) or has_id(changes[..at], cause))
+
+  prove holds(peer, changes[at])
+  prove change_at(peer, cause) is some(earlier) and depth(earlier) < depth(changes[at])
+
+  if changes.find_where(change => change.stamp().id == cause) is some(i) {
+    prove holds(peer, changes[i])
+    prove i < at
+    prove changes[..at][i] == changes[i]
+  }
+}
