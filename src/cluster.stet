@@ -1,9 +1,10 @@
 // Runs several nodes on the simulated network.
+import ./change { ChangeId, Content, NodeId }
 import ./gossip { Message }
 import ./network { Faults, Network }
 import ./node { Node }
 
-pub data Cluster { nodes: List<Node>, network: Network<Message> }
+pub type Cluster { pub readonly nodes: List<Node>, pub readonly network: Network<Message> }
 
 pub fn Cluster.new(node_count: Size, faults: Faults, seed: Int) -> Cluster {
   Cluster {
@@ -11,6 +12,23 @@ pub fn Cluster.new(node_count: Size, faults: Faults, seed: Int) -> Cluster {
     network: Network.new<Message>(node_count, faults, seed),
   }
 }
+
+pub fn Cluster.insert(edit self, node: NodeId, take content: Content) -> ChangeId {
+  proved require node < @nodes.size
+    and every link in content.links { @nodes[node].shows(link.parent) }
+
+  @nodes[node].insert(content)
+}
+
+pub fn Cluster.delete(edit self, node: NodeId, target: ChangeId) {
+  proved require node < @nodes.size and @nodes[node].shows(target)
+
+  @nodes[node].delete(target)
+}
+
+pub fn Cluster.cut(edit self, nodes: [NodeId]) { @network.cut(nodes) }
+
+pub fn Cluster.heal(edit self) { @network.heal() }
 
 // Runs one round. A reply is sent in the round that its question arrives, so it takes at least two
 // rounds for a change to reach another node.

@@ -1,10 +1,9 @@
 import random
-import ./change { ChangeId, Content }
 import ./explain { Explanations }
 import ./model { Model, Outcome, Parent }
 
 fn Cluster.add(edit self, node: Size) -> ChangeId {
-  @nodes[node].insert(Content { table: "t", name: "r" })
+  @insert(node, Content { table: "t", name: "r" })
 }
 
 const max_nodes = 9
@@ -32,11 +31,11 @@ test "changes get through the worst network that can be asked for" {
 test "a node passes on the changes of one that's now cut off" {
   var cluster = Cluster.new(3, Faults { loss: 30, duplication: 30, delay: 30 }, each(0..10))
   row = cluster.add(0)
-  cluster.network.cut([2])
+  cluster.cut([2])
   cluster.sync()
   expect cluster.nodes[1].shows(row) and not cluster.nodes[2].shows(row)
-  cluster.network.heal()
-  cluster.network.cut([0])
+  cluster.heal()
+  cluster.cut([0])
   cluster.sync()
   expect cluster.nodes[2].shows(row)
 }
@@ -48,7 +47,7 @@ test "on a perfect network, any two nodes that are left alone catch up in a roun
       for b in 0..a {
         var cluster = Cluster.new(node_count, Faults {}, 1)
         for _ in 0..a + b { cluster.tick() }
-        cluster.network.cut([a, b])
+        cluster.cut([a, b])
         rows = List.filled_by(node_count, node => cluster.add(node))
         for _ in 0..node_count { cluster.tick() }
         pair = Set.of([rows[a], rows[b]])
@@ -63,15 +62,15 @@ test "on a perfect network, any two nodes that are left alone catch up in a roun
 
 test "changes are handed down a line of forty nodes, of which only neighbors ever meet" {
   var cluster = Cluster.new(40, Faults { loss: 30, duplication: 30, delay: 30 }, 1)
-  for node in 0..40 { cluster.network.cut([node]) }
+  for node in 0..40 { cluster.cut([node]) }
   rows = List.filled_by(40, node => cluster.add(node))
   for node in 1..40 {
-    cluster.network.cut([node - 1, node])
+    cluster.cut([node - 1, node])
     cluster.sync()
     expect cluster.nodes[node].view.visible == Set.of(rows[..node + 1])
   }
 
-  cluster.network.heal()
+  cluster.heal()
   cluster.sync()
   expect cluster.nodes.all(node => node.view.visible == Set.of(rows))
 }
@@ -124,7 +123,7 @@ fn choose(node: Node, choice: u8) -> ChangeId? {
 }
 
 fn Trial.insert(edit self, office: Size, choices: [Choice?]) {
-  edit node = @cluster.nodes[office]
+  node = @cluster.nodes[office]
   var parents = List<Parent>()
   for at, maybe_choice in choices {
     if maybe_choice is some(choice) and choose(node, choice.row) is some(id) {
@@ -134,24 +133,24 @@ fn Trial.insert(edit self, office: Size, choices: [Choice?]) {
 
   links = parents.map(parent => parent.link())
   id = @model.insert(office, changes_of(node), parents)
-  expect node.insert(Content { table: "t", name: "r", links }) == id
+  expect @cluster.insert(office, Content { table: "t", name: "r", links }) == id
 }
 
 fn Trial.delete(edit self, office: Size, choice: u8) {
-  edit node = @cluster.nodes[office]
+  node = @cluster.nodes[office]
   target = choose(node, choice) else return
   _ = @model.delete(office, changes_of(node), target)
-  node.delete(target)
+  @cluster.delete(office, target)
 }
 
 fn Trial.cut(edit self, nodes: [Size]) {
-  @cluster.network.cut(nodes)
+  @cluster.cut(nodes)
   side = (@sides.max() else 0) + 1
   for node in nodes { @sides[node] = side }
 }
 
 fn Trial.heal(edit self) {
-  @cluster.network.heal()
+  @cluster.heal()
   for edit side in @sides { side = 0 }
 }
 

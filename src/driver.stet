@@ -19,13 +19,16 @@ pub fn Driver.new(take schema: Schema, faults: Faults, seed: Int) -> Driver {
 // Returns what the step prints, if anything.
 pub fn Driver.perform(edit self, step: Step) -> Text? {
   match step.action {
-    :insert(node, row) => insert(@schema, edit @cluster.nodes[node], row)
+    :insert(node, row) => {
+      content = content_of(@schema, @cluster.nodes[node], row)
+      _ = @cluster.insert(node, content)
+    }
     :delete(node, row) => {
       target = find(@schema, @cluster.nodes[node], row)
-      @cluster.nodes[node].delete(target)
+      @cluster.delete(node, target)
     }
-    :cut(nodes) => @cluster.network.cut(nodes)
-    :heal => @cluster.network.heal()
+    :cut(nodes) => @cluster.cut(nodes)
+    :heal => @cluster.heal()
     :tick(rounds) => for _ in 0..rounds { @cluster.tick() }
     :sync => @cluster.sync()
     :show(nodes) => return @show(nodes, step.line_number)
@@ -35,7 +38,7 @@ pub fn Driver.perform(edit self, step: Step) -> Text? {
   none
 }
 
-fn insert(schema: Schema, edit node: Node, row: NewRow) {
+fn content_of(schema: Schema, node: Node, row: NewRow) -> Content {
   if not node.visible_named(row.table, row.name).is_empty() {
     fail Refusal { node: node.id, reason: "it already shows {row.table} {row.name}" }
   }
@@ -44,7 +47,7 @@ fn insert(schema: Schema, edit node: Node, row: NewRow) {
     Link { column: parent.column, parent: find(schema, node, parent.row), policy: parent.policy }
   })
 
-  _ = node.insert(Content { table: row.table, name: row.name, links, values: row.values })
+  Content { table: row.table, name: row.name, links, values: row.values }
 }
 
 fn find(schema: Schema, node: Node, row: RowName) -> ChangeId {
