@@ -1,10 +1,42 @@
 // Runs several nodes on the simulated network.
-import ./change { ChangeId, Content, NodeId }
-import ./gossip { Message }
-import ./network { Faults, Network }
-import ./node { Node }
+import ./change { Change, ChangeId, Content, NodeId }
+import ./gossip { Message, agree, is_causal, is_sound }
+import ./history {
+  History, adds_only, builds_on, change_at, depth, has_change, holds, is_in_order_for,
+  keeps_every_change, names_row, takes_only,
+}
+import ./network { Envelope, Faults, Network }
+import ./node { Node, is_next_stamp }
+
+part proofs/cluster
 
 pub type Cluster { pub readonly nodes: List<Node>, pub readonly network: Network<Message> }
+  claim are_consistent(@nodes)
+  claim every envelope in @network.in_flight { is_genuine(@nodes, envelope) }
+  claim every method { have_grown(old @nodes, @nodes) }
+
+// Each change that a node has is just as its author made it, and comes with all that it builds on.
+pub spec fn are_consistent(nodes: [Node]) -> Bool {
+  every at, node in nodes {
+    node.id == at and is_causal(node.history) and every id: ChangeId {
+      if has_change(node.history, id) {
+        id.node < nodes.size
+          and change_at(nodes[id.node].history, id) == change_at(node.history, id)
+      }
+    }
+  }
+}
+
+pub spec fn is_genuine(nodes: [Node], envelope: Envelope<Message>) -> Bool {
+  envelope.from < nodes.size
+    and envelope.to < nodes.size
+    and is_sound(nodes[envelope.from].history, envelope.message, nodes[envelope.to].history)
+}
+
+pub spec fn have_grown(before: [Node], after: [Node]) -> Bool {
+  after.size == before.size
+    and every at, node in before { keeps_every_change(node.history, after[at].history) }
+}
 
 pub fn Cluster.new(node_count: Size, faults: Faults, seed: Int) -> Cluster {
   Cluster {
@@ -17,13 +49,19 @@ pub fn Cluster.insert(edit self, node: NodeId, take content: Content) -> ChangeI
   proved require node < @nodes.size
     and every link in content.links { @nodes[node].shows(link.parent) }
 
-  @nodes[node].insert(content)
+  id = @nodes[node].insert(content)
+  proof write_is_consistent(old @nodes, node, :insert(@nodes[node].history.rows[id]), @nodes)
+  proof stay_genuine(old @nodes, @nodes, @network.in_flight)
+  id
 }
 
 pub fn Cluster.delete(edit self, node: NodeId, target: ChangeId) {
   proved require node < @nodes.size and @nodes[node].shows(target)
 
+  spec id = @nodes[node].history.version.next_id(node)
   @nodes[node].delete(target)
+  proof write_is_consistent(old @nodes, node, :delete(@nodes[node].history.deletions[id]), @nodes)
+  proof stay_genuine(old @nodes, @nodes, @network.in_flight)
 }
 
 pub fn Cluster.cut(edit self, nodes: [NodeId]) { @network.cut(nodes) }
@@ -39,10 +77,43 @@ pub fn Cluster.tick(edit self) {
     }
   }
 
-  for envelope in take @network.deliver() {
-    to = envelope.to
-    if gossip.receive(edit @nodes[to], envelope) is some(reply) { @network.send(reply) }
+  arrived = @network.deliver()
+  spec all_arrived = arrived
+  for envelope in take arrived {
+    invariant have_grown(old @nodes, @nodes)
+
+    proof stay_genuine(old @nodes, @nodes, all_arrived)
+    @hand_over(envelope)
   }
+}
+
+fn Cluster.hand_over(edit self, take envelope: Envelope<Message>) {
+  proved require is_genuine(@nodes, envelope)
+
+  // A node takes in the whole of a reply, however late or often it comes.
+  claim if old envelope.message is :changes(changes) {
+    every change in changes { holds(@nodes[old envelope.to].history, change) }
+  }
+
+  to = envelope.to
+  spec message = envelope.message
+  spec from = envelope.from
+  reply = gossip.receive(edit @nodes[to], envelope)
+  proof {
+    match message {
+      :changes(changes) => {
+        nodes_agree(old @nodes, from, to)
+        gossip.reply_is_consistent((old @nodes)[from].history, changes, (old @nodes)[to].history)
+        merge_is_consistent(old @nodes, from, to, changes, @nodes)
+      }
+      :have(version) => if reply?.message is some(:changes(changes)) {
+        gossip.reply_is_sound(@nodes[to].history, version, changes, @nodes[from].history)
+      }
+    }
+  }
+
+  proof stay_genuine(old @nodes, @nodes, @network.in_flight)
+  if take reply is some(answer) { @network.send(answer) }
 }
 
 // Runs rounds until all the nodes that can reach each other have the same changes. Only the

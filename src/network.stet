@@ -25,11 +25,18 @@ pub data Envelope<M> { from: NodeId, to: NodeId, message: M }
 
 pub type Network<M> {
   pub readonly counts: Counts = Counts {},
+  pub readonly in_flight: List<Envelope<M>> = [],
   faults: Faults,
   rng: random.Rng,
   parts: List<Int>,  // Two nodes can reach each other if they have the same number here.
   cut_count: Int = 0,
-  in_flight: List<Envelope<M>> = [],
+}
+
+// Each of these envelopes is one of those that were sent, unaltered.
+pub spec fn are_among<M>(envelopes: [Envelope<M>], sent: [Envelope<M>]) -> Bool {
+  every envelope in envelopes {
+    any original in sent { identical(envelope, original) }
+  }
 }
 
 pub fn Network.new<M>(node_count: Size, faults: Faults, seed: Int) -> Network<M> {
@@ -71,9 +78,13 @@ pub fn Network.send<M: Copy>(edit self, take envelope: Envelope<M>) {
 
 // Returns the messages that arrive in this round, in any order.
 pub fn Network.deliver(edit self) -> List<Envelope<M>> {
+  claim are_among(result, old @in_flight) and are_among(@in_flight, old @in_flight)
+
   @counts.rounds += 1
   var arrived = List<Envelope<M>>()
   for envelope in take replace(edit @in_flight, []) {
+    invariant are_among(arrived, old @in_flight) and are_among(@in_flight, old @in_flight)
+
     if @happens(@faults.delay) {
       @counts.delays += 1
       @in_flight.push(envelope)

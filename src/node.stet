@@ -18,7 +18,9 @@ pub type Node {
 }
   claim follows_the_rules(@history, @view)
   claim has_references_intact(@history, @view)
-  claim every method { keeps_every_change(old @history, @history) }
+  claim every method {
+    @id == old @id and keeps_every_change(old @history, @history)
+  }
 
 pub proof fn same_changes_show_same_rows(a: Node, b: Node) {
   require have_same_changes(a.history, b.history)
@@ -39,9 +41,13 @@ pub fn Node.visible_named(self, table: Str, name: Str) -> List<ChangeId> {
 
 // The stamp has a new id of this node's, and has seen just the changes that the node has.
 pub spec fn is_next_stamp(node: Node, stamp: Stamp) -> Bool {
-  stamp.id.node == node.id and not has_change(node.history, stamp.id) and every id: ChangeId {
-    if id.number > 0 { stamp.seen.has(id) == has_change(node.history, id) }
-  }
+  stamp.id.node == node.id
+    and stamp.id.number == node.history.version.count(node.id) + 1
+    and stamp.seen == node.history.version
+    and not has_change(node.history, stamp.id)
+    and every id: ChangeId {
+      if id.number > 0 { stamp.seen.has(id) == has_change(node.history, id) }
+    }
 }
 
 fn Node.next_stamp(self) -> Stamp {
