@@ -7,6 +7,7 @@ import ./history {
 }
 import ./network { Envelope, Faults, Network }
 import ./node { Node, is_next_stamp }
+import ./view { have_same_changes }
 
 part proofs/cluster
 
@@ -116,10 +117,27 @@ fn Cluster.hand_over(edit self, take envelope: Envelope<Message>) {
   if take reply is some(answer) { @network.send(answer) }
 }
 
+// They have the same changes, and show and hide the same rows.
+pub spec fn are_alike(a: Node, b: Node) -> Bool {
+  have_same_changes(a.history, b.history) and every id: ChangeId {
+    a.shows(id) == b.shows(id) and a.view.hidden.has(id) == b.view.hidden.has(id)
+  }
+}
+
 // Runs rounds until all the nodes that can reach each other have the same changes. Only the
 // simulation can tell that: the nodes themselves never stop asking.
 pub fn Cluster.sync(edit self) {
-  while not @is_in_sync() { @tick() }
+  claim every a in @nodes {
+    every b in @nodes { not @network.connects(a.id, b.id) or are_alike(a, b) }
+  } by {
+    same_version_means_alike(@nodes, a.id, b.id)
+  }
+
+  while not @is_in_sync() {
+    invariant have_grown(old @nodes, @nodes)
+
+    @tick()
+  }
 }
 
 fn Cluster.is_in_sync(self) -> Bool {

@@ -118,3 +118,22 @@ proof fn merge_is_causal(peer: History, changes: List<Change>, before: History, 
     }
   }
 }
+
+proof fn same_version_means_alike(nodes: [Node], a: Int, b: Int) {
+  require are_consistent(nodes), 0 <= a < nodes.size, 0 <= b < nodes.size
+
+  spec first = nodes[a].history
+  spec second = nodes[b].history
+  spec have_same_version =
+    first.version.has_all(second.version) and second.version.has_all(first.version)
+  claim if have_same_version { are_alike(nodes[a], nodes[b]) }
+
+  if have_same_version {
+    nodes_agree(nodes, a, b)
+    prove every id: ChangeId { has_change(first, id) == has_change(second, id) }
+    prove every id: ChangeId { change_at(first, id) == change_at(second, id) }
+    prove every id: ChangeId { first.rows.get(id) == second.rows.get(id) }
+    prove every id: ChangeId { first.deletions.get(id) == second.deletions.get(id) }
+    node.same_changes_show_same_rows(nodes[a], nodes[b])
+  }
+}
