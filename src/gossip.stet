@@ -46,12 +46,31 @@ pub spec fn is_sound(sender: History, message: Message, receiver: History) -> Bo
   }
 }
 
+pub spec fn peer_in_turn(node: Int, node_count: Int, round: Int) -> Int {
+  if node_count < 2 { node } else { (node + 1 + round % (node_count - 1)) % node_count }
+}
+
+// From any round on, a node asks each of its peers before it asks any of them twice.
+pub proof fn asks_every_peer(node: NodeId, peer: NodeId, node_count: Size, start: Size) {
+  require node < node_count, peer < node_count, peer != node
+  claim any round in start..start + node_count - 1 { peer_in_turn(node, node_count, round) == peer }
+
+  spec peers = node_count - 1
+  spec turn = if peer > node { peer - node - 1 } else { peer - node + peers }
+  spec lap = start / peers + if turn < start % peers { 1 } else { 0 }
+  spec asked_at = lap * peers + turn
+  prove start <= asked_at < start + peers
+  prove asked_at % peers == turn
+  prove peer_in_turn(node, node_count, asked_at) == peer
+}
+
 // A node asks each of its peers in turn. Returns none if it has none.
 pub fn ask(node: Node, node_count: Size, round: Int) -> Envelope<Message>? {
   claim (result is none) == (node_count < 2)
   claim if result is some(question) {
     question.from == node.id
       and question.to < node_count
+      and question.to == peer_in_turn(node.id, node_count, round)
       and question.message == :have(node.history.version)
   }
 
