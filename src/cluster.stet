@@ -49,6 +49,8 @@ pub fn Cluster.new(node_count: Size, faults: Faults, seed: Int) -> Cluster {
 pub fn Cluster.insert(edit self, node: NodeId, take content: Content) -> ChangeId {
   proved require node < @nodes.size
     and every link in content.links { @nodes[node].shows(link.parent) }
+  claim @nodes[node].shows(result)
+  claim @nodes[node].history.rows.get(result) is some(row) and row.content == old content
 
   id = @nodes[node].insert(content)
   proof write_is_consistent(old @nodes, node, :insert(@nodes[node].history.rows[id]), @nodes)
@@ -58,6 +60,7 @@ pub fn Cluster.insert(edit self, node: NodeId, take content: Content) -> ChangeI
 
 pub fn Cluster.delete(edit self, node: NodeId, target: ChangeId) {
   proved require node < @nodes.size and @nodes[node].shows(target)
+  claim not @nodes[node].shows(target)
 
   spec id = @nodes[node].history.version.next_id(node)
   @nodes[node].delete(target)

@@ -39,6 +39,15 @@ pub fn Driver.perform(edit self, step: Step) -> Text? {
 }
 
 fn content_of(schema: Schema, node: Node, row: NewRow) -> Content {
+  // Each link has its own column and policy, and points to a row that the node shows.
+  claim if succeeds {
+    result.links.size == row.parents.size and every at, link in result.links {
+      link.column == row.parents[at].column
+        and link.policy == row.parents[at].policy
+        and node.shows(link.parent)
+    }
+  }
+
   if not node.visible_named(row.table, row.name).is_empty() {
     fail Refusal { node: node.id, reason: "it already shows {row.table} {row.name}" }
   }

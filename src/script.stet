@@ -113,7 +113,20 @@ fn parse_write(schema: Schema, node: NodeId, words: [Text]) -> Action {
   }
 }
 
+// The parent's table and policy are those that are declared for its column.
+spec fn is_as_declared(schema: Schema, table: Str, parent: Parent) -> Bool {
+  schema.tables.get(table) is some(declared)
+    and declared.columns.get(parent.column) is some(some(reference))
+    and parent.policy == reference.policy
+    and parent.row.table == reference.parent_table
+}
+
 fn parse_new_row(schema: Schema, table: Str, name: Str, assignments: [Text]) -> NewRow {
+  claim if succeeds {
+    result.table == table
+      and every parent in result.parents { is_as_declared(schema, table, parent) }
+  }
+
   columns = schema.table(table).columns
   check_name(name)
   var given = Map<Text, Text>()
