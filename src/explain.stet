@@ -3,7 +3,9 @@
 import ./change { ChangeId, Link, Row }
 import ./history { History }
 import ./node { Node }
-import ./view { Tombstones }
+import ./view { Tombstones, is_deleted, lists_the_deletions }
+
+part proofs/explain
 
 // How a visible child comes to point to a deleted parent.
 pub type Need =
@@ -17,51 +19,162 @@ pub type Reason =
   | lost_clash(Link, deletion: ChangeId)
   | parent_hidden(Link)
 
-pub data Explanations {
-  restored: Map<ChangeId, List<Reason>> = Map(),
-  hidden: Map<ChangeId, List<Reason>> = Map(),
+pub type ReasonsByRow = Map<ChangeId, List<Reason>>
+
+pub data Explanations { restored: ReasonsByRow = Map(), hidden: ReasonsByRow = Map() }
+
+spec fn names_its_deletions(history: History, row: ChangeId, reasons: [Reason]) -> Bool {
+  every id, deletion in history.deletions {
+    if deletion.rows.has(row) { reasons.has(:deleted(id)) }
+  }
+}
+
+// Just the rows that are visible though deleted are listed, each with all of its deletions.
+spec fn lists_the_restored(node: Node, restored: ReasonsByRow) -> Bool {
+  (every id: ChangeId {
+    restored.has(id) == (node.shows(id) and is_deleted(node.history, id))
+  }) and every id, reasons in restored { names_its_deletions(node.history, id, reasons) }
+}
+
+spec fn names_need(reasons: [Reason], child: ChangeId, link: Link) -> Bool {
+  any reason in reasons {
+    reason is :needed(id, through, _) and id == child and through == link
+  }
+}
+
+// Each restored parent of this child names it.
+spec fn names_needs_of(restored: ReasonsByRow, child: ChangeId, links: [Link]) -> Bool {
+  every link in links {
+    if restored.get(link.parent) is some(reasons) { names_need(reasons, child, link) }
+  }
+}
+
+// The reasons name each clash that the row lost, each hidden parent and each of its own deletions.
+spec fn tells_all_of_hidden(node: Node, row: Row, reasons: [Reason]) -> Bool {
+  names_its_deletions(node.history, row.stamp.id, reasons)
+    and every link in row.content.links { tells_all_of_link(node, row, link, reasons) }
+}
+
+spec fn tells_all_of_link(node: Node, row: Row, link: Link, reasons: [Reason]) -> Bool {
+  (not node.view.hidden.has(link.parent) or reasons.has(:parent_hidden(link)))
+    and every id, deletion in node.history.deletions {
+      if deletion.rows.has(link.parent) and view.loses_to(row, link, deletion) {
+        reasons.has(:lost_clash(link, id))
+      }
+    }
 }
 
 pub fn explain(node: Node) -> Explanations {
+  // Just the restored and the hidden rows are explained, and no reason is left out.
+  claim lists_the_restored(node, result.restored)
+  claim every id in node.view.visible {
+    names_needs_of(result.restored, id, node.history.rows[id].content.links)
+  }
+
+  claim every id: ChangeId { result.hidden.has(id) == node.view.hidden.has(id) }
+  claim every id, reasons in result.hidden {
+    tells_all_of_hidden(node, node.history.rows[id], reasons)
+  }
+
   var tombstones = view.find_tombstones(node.history)
   for _, edit deletions in tombstones { deletions.sort() }
+  prove lists_the_deletions(node.history, tombstones)
 
-  var explanations = Explanations {}
-  for id, deletions in tombstones {
-    if node.shows(id) {
-      explanations.restored[id] = deletions.map(deletion => :deleted(deletion))
+  var restored = find_restored(node, tombstones), hidden = ReasonsByRow()
+  ids = node.history.rows.keys().sorted()
+  prove every id: ChangeId { ids.has(id) == node.history.rows.has(id) }
+  for at, id in ids {
+    invariant lists_the_restored(node, restored)
+    invariant every other, reasons in hidden {
+      node.view.hidden.has(other) and tells_all_of_hidden(node, node.history.rows[other], reasons)
     }
-  }
 
-  for id in node.history.rows.keys().sorted() {
+    invariant every i in 0..at { not node.view.hidden.has(ids[i]) or hidden.has(ids[i]) }
+    invariant every i in 0..at {
+      not node.shows(ids[i])
+        or names_needs_of(restored, ids[i], node.history.rows[ids[i]].content.links)
+    }
+
     row = node.history.rows[id]
     if node.view.hidden.has(id) {
-      explanations.hidden[id] = why_hidden(node, tombstones, row)
+      hidden[id] = why_hidden(node, tombstones, row)
     } else if node.shows(id) {
-      for link in row.content.links {
-        if edit explanations.restored.get(link.parent) is some(reasons) {
-          reasons.push(:needed(id, link, need_of(node.history, tombstones, row, link)))
-        }
-      }
+      spec before = restored
+      add_needs(edit restored, node.history, tombstones, row)
+      proof nothing_is_forgotten(node, before, restored)
     }
   }
 
-  explanations
+  Explanations { restored, hidden }
+}
+
+fn find_restored(node: Node, tombstones: Tombstones) -> ReasonsByRow {
+  proved require lists_the_deletions(node.history, tombstones)
+  claim lists_the_restored(node, result)
+
+  var restored = ReasonsByRow()
+  for id, deletions in tombstones {
+    invariant every row: ChangeId {
+      restored.has(row) == (tombstones.has(row) and not _rest.has(row) and node.shows(row))
+    }
+
+    invariant every row, reasons in restored { names_its_deletions(node.history, row, reasons) }
+
+    if node.shows(id) { restored[id] = deletions.map(deletion => :deleted(deletion)) }
+  }
+
+  prove every id: ChangeId { tombstones.has(id) == is_deleted(node.history, id) } by {
+    if tombstones.get(id) is some(ids) { prove node.history.deletions[ids[0]].rows.has(id) }
+  }
+
+  restored
+}
+
+// Tells each of the child's restored parents that it's needed.
+fn add_needs(edit restored: ReasonsByRow, history: History, tombstones: Tombstones, child: Row) {
+  claim keeps_reasons(old restored, restored)
+  claim names_needs_of(restored, child.stamp.id, child.content.links)
+
+  for at, link in child.content.links {
+    invariant keeps_reasons(old restored, restored)
+    invariant names_needs_of(restored, child.stamp.id, child.content.links[..at])
+
+    if edit restored.get(link.parent) is some(reasons) {
+      reasons.push(:needed(child.stamp.id, link, need_of(history, tombstones, child, link)))
+    }
+  }
 }
 
 fn why_hidden(node: Node, tombstones: Tombstones, row: Row) -> List<Reason> {
-  var reasons = List<Reason>()
-  for link in row.content.links {
-    for id in deletions_of(tombstones, link.parent) {
-      if view.loses_to(row, link, node.history.deletions[id]) {
-        reasons.push(:lost_clash(link, id))
-      }
-    }
+  proved require lists_the_deletions(node.history, tombstones)
+  claim tells_all_of_hidden(node, row, result)
 
-    if node.view.hidden.has(link.parent) { reasons.push(:parent_hidden(link)) }
+  var reasons = List<Reason>()
+  for at, link in row.content.links {
+    invariant every done in row.content.links[..at] { tells_all_of_link(node, row, done, reasons) }
+
+    reasons.append(why_lost_through(node, tombstones, row, link))
   }
 
-  for id in deletions_of(tombstones, row.stamp.id) { reasons.push(:deleted(id)) }
+  reasons + deletions_of(tombstones, row.stamp.id).map(id => Reason.deleted(id))
+}
+
+fn why_lost_through(node: Node, tombstones: Tombstones, row: Row, link: Link) -> List<Reason> {
+  proved require lists_the_deletions(node.history, tombstones)
+  claim tells_all_of_link(node, row, link, result)
+
+  var reasons = List<Reason>()
+  ids = deletions_of(tombstones, link.parent)
+  for at, id in ids {
+    invariant every done in ids[..at] {
+      not view.loses_to(row, link, node.history.deletions[done])
+        or reasons.has(:lost_clash(link, done))
+    }
+
+    if view.loses_to(row, link, node.history.deletions[id]) { reasons.push(:lost_clash(link, id)) }
+  }
+
+  if node.view.hidden.has(link.parent) { reasons.push(:parent_hidden(link)) }
   reasons
 }
 

@@ -69,7 +69,7 @@ pub spec fn has_references_intact(history: History, view: View) -> Bool {
 // For each row that was deleted, the deletions that did it.
 pub type Tombstones = Map<ChangeId, List<ChangeId>>
 
-spec fn lists_the_deletions(history: History, tombstones: Tombstones) -> Bool {
+pub spec fn lists_the_deletions(history: History, tombstones: Tombstones) -> Bool {
   (every row, ids in tombstones {
     ids.size > 0 and every id in ids {
       history.deletions.get(id) is some(deletion) and deletion.rows.has(row)

@@ -1,0 +1,38 @@
+// Why adding one child's reasons leaves the others' in place.
+part of explain
+
+// The same rows are explained, and none has lost a reason.
+spec fn keeps_reasons(before: ReasonsByRow, after: ReasonsByRow) -> Bool {
+  (every id: ChangeId { after.has(id) == before.has(id) }) and every id, reasons in before {
+    every reason in reasons { after[id].has(reason) }
+  }
+}
+
+proof fn nothing_is_forgotten(node: Node, before: ReasonsByRow, after: ReasonsByRow) {
+  require keeps_reasons(before, after), lists_the_restored(node, before)
+  claim lists_the_restored(node, after)
+  claim every id, row in node.history.rows {
+    if names_needs_of(before, id, row.content.links) {
+      names_needs_of(after, id, row.content.links)
+    }
+  } by {
+    keeps_needs(before, after, id, row.content.links)
+  }
+
+  prove every id, reasons in after { names_its_deletions(node.history, id, reasons) } by {
+    prove names_its_deletions(node.history, id, before[id])
+    prove every reason in before[id] { reasons.has(reason) }
+  }
+}
+
+proof fn keeps_needs(before: ReasonsByRow, after: ReasonsByRow, child: ChangeId, links: [Link]) {
+  require keeps_reasons(before, after), names_needs_of(before, child, links)
+  claim names_needs_of(after, child, links)
+
+  prove every link in links {
+    if after.get(link.parent) is some(reasons) { names_need(reasons, child, link) }
+  } by {
+    prove names_need(before[link.parent], child, link)
+    prove every reason in before[link.parent] { after[link.parent].has(reason) }
+  }
+}
