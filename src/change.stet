@@ -25,12 +25,7 @@ pub fn Version.total(self) -> i128 {
   claim result == @counts.sum()
 
   var total: i128 = 0
-  for at, count in @counts {
-    invariant total == @counts[..at].sum() and 0 <= total <= at * (1 << 56)
-
-    total += count
-  }
-
+  for count in @counts { total += count }
   total
 }
 

@@ -106,7 +106,6 @@ fn Cluster.hand_over(edit self, take envelope: Envelope<Message>) {
   proof {
     match message {
       :changes(changes) => {
-        nodes_agree(old @nodes, from, to)
         gossip.reply_is_consistent((old @nodes)[from].history, changes, (old @nodes)[to].history)
         merge_is_consistent(old @nodes, from, to, changes, @nodes)
       }

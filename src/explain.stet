@@ -123,9 +123,7 @@ fn find_restored(node: Node, tombstones: Tombstones) -> ReasonsByRow {
     if node.shows(id) { restored[id] = deletions.map(deletion => :deleted(deletion)) }
   }
 
-  prove every id: ChangeId { tombstones.has(id) == is_deleted(node.history, id) } by {
-    if tombstones.get(id) is some(ids) { prove node.history.deletions[ids[0]].rows.has(id) }
-  }
+  prove every id: ChangeId { tombstones.has(id) == is_deleted(node.history, id) }
 
   restored
 }

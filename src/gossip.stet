@@ -59,8 +59,6 @@ pub proof fn asks_every_peer(node: NodeId, peer: NodeId, node_count: Size, start
   spec turn = if peer > node { peer - node - 1 } else { peer - node + peers }
   spec lap = start / peers + if turn < start % peers { 1 } else { 0 }
   spec asked_at = lap * peers + turn
-  prove start <= asked_at < start + peers
-  prove asked_at % peers == turn
   prove peer_in_turn(node, node_count, asked_at) == peer
 }
 

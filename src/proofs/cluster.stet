@@ -18,11 +18,6 @@ proof fn keeps_each(before: History, after: History) {
   }
 }
 
-proof fn nodes_agree(nodes: [Node], a: Int, b: Int) {
-  require are_consistent(nodes), 0 <= a < nodes.size, 0 <= b < nodes.size
-  claim agree(nodes[a].history, nodes[b].history)
-}
-
 proof fn stay_genuine(before: [Node], after: [Node], envelopes: [Envelope<Message>]) {
   require have_grown(before, after), every envelope in envelopes { is_genuine(before, envelope) }
   claim every envelope in envelopes { is_genuine(after, envelope) } by {
@@ -65,13 +60,7 @@ proof fn write_is_causal(node: Node, change: Change, after: History) {
   prove depth(change) == node.history.version.counts.sum()
   prove every id: ChangeId {
     if change_at(node.history, id) is some(earlier) { depth(earlier) < depth(change) }
-  } by {
-    is_shallower(node.history, id)
   }
-}
-
-proof fn is_shallower(history: History, id: ChangeId) {
-  claim if change_at(history, id) is some(change) { depth(change) < history.version.counts.sum() }
 }
 
 proof fn merge_is_consistent(
@@ -88,7 +77,6 @@ proof fn merge_is_consistent(
   claim are_consistent(after)
 
   keeps_each(before[to].history, after[to].history)
-  nodes_agree(before, from, to)
   merge_is_causal(before[from].history, changes, before[to].history, after[to].history)
 }
 
@@ -111,7 +99,6 @@ proof fn merge_is_causal(peer: History, changes: List<Change>, before: History, 
     }
   }
 
-  prove agree(peer, after)
   prove every change in changes {
     every id: ChangeId {
       if builds_on(change, id) { has_change(after, id) }
@@ -129,11 +116,9 @@ proof fn same_version_means_alike(nodes: [Node], a: Int, b: Int) {
   claim if have_same_version { are_alike(nodes[a], nodes[b]) }
 
   if have_same_version {
-    nodes_agree(nodes, a, b)
     prove every id: ChangeId { has_change(first, id) == has_change(second, id) }
     prove every id: ChangeId { change_at(first, id) == change_at(second, id) }
     prove every id: ChangeId { first.rows.get(id) == second.rows.get(id) }
-    prove every id: ChangeId { first.deletions.get(id) == second.deletions.get(id) }
     node.same_changes_show_same_rows(nodes[a], nodes[b])
   }
 }

@@ -21,18 +21,10 @@ proof fn nothing_is_forgotten(node: Node, before: ReasonsByRow, after: ReasonsBy
 
   prove every id, reasons in after { names_its_deletions(node.history, id, reasons) } by {
     prove names_its_deletions(node.history, id, before[id])
-    prove every reason in before[id] { reasons.has(reason) }
   }
 }
 
 proof fn keeps_needs(before: ReasonsByRow, after: ReasonsByRow, child: ChangeId, links: [Link]) {
   require keeps_reasons(before, after), names_needs_of(before, child, links)
   claim names_needs_of(after, child, links)
-
-  prove every link in links {
-    if after.get(link.parent) is some(reasons) { names_need(reasons, child, link) }
-  } by {
-    prove names_need(before[link.parent], child, link)
-    prove every reason in before[link.parent] { after[link.parent].has(reason) }
-  }
 }

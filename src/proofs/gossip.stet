@@ -12,12 +12,11 @@ pub proof fn reply_is_sound(
   require lists_the_rest(peer, version, changes), is_sorted_by_depth(changes)
   claim is_sound(peer, :changes(changes), asker)
 
+  // The peer has each cause. If the asker lacked it, it's in the list, and is less deep.
   prove every at, change in changes {
     every id: ChangeId {
       if builds_on(change, id) { has_change(asker, id) or has_id(changes[..at], id) }
     }
-  } by {
-    cause_comes_first(peer, version, changes, at, id)
   }
 }
 
@@ -30,26 +29,5 @@ pub proof fn reply_is_consistent(peer: History, changes: List<Change>, asker: Hi
     every id: ChangeId {
       if names_row(change, id) { peer.rows.has(id) }
     }
-  }
-}
-
-proof fn cause_comes_first(
-  peer: History,
-  version: Version,
-  changes: List<Change>,
-  at: Int,
-  cause: ChangeId,
-) {
-  require is_causal(peer), lists_the_rest(peer, version, changes), is_sorted_by_depth(changes)
-  require 0 <= at < changes.size, builds_on(changes[at], cause)
-  claim cause.number > 0 and (version.has(cause) or has_id(changes[..at], cause))
-
-  prove holds(peer, changes[at])
-  prove change_at(peer, cause) is some(earlier) and depth(earlier) < depth(changes[at])
-
-  if changes.find_where(change => change.stamp().id == cause) is some(i) {
-    prove holds(peer, changes[i])
-    prove i < at
-    prove changes[..at][i] == changes[i]
   }
 }

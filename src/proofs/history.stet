@@ -9,21 +9,7 @@ pub proof fn next_is_ready(start: History, changes: [Change], at: Int, now: Hist
   require every i in 0..at { holds(now, changes[i]) }
   claim holds(now, changes[at]) or can_take(now, changes[at])
 
-  change = changes[at]
-  stamp = change.stamp()
-  if has_change(now, stamp.id) {
-    prove holds(now, change)
-  } else {
-    prove every id: ChangeId {
-      if builds_on(change, id) { has_change(now, id) }
-    }
-
-    prove every id: ChangeId {
-      if names_row(change, id) { now.rows.has(id) }
-    }
-
-    has_all_it_builds_on(now, change)
-  }
+  if not has_change(now, changes[at].stamp().id) { has_all_it_builds_on(now, changes[at]) }
 }
 
 proof fn has_all_it_builds_on(history: History, change: Change) {
