@@ -67,19 +67,33 @@ The exit code is 1 if a node refused a write, which is reported while the run go
 2. A row is *hidden* if it has a clash on a `deletion-wins` reference, or a hidden parent.
 3. Any other row is visible if nobody deleted it. If somebody did, it's *restored* for as long as a visible row points to it.
 
-src/view.stet has those rules, src/node.stet a node's writes, and src/gossip.stet how nodes exchange changes. NOTES.md has the choices that the spec left open.
+src/view.stet has those rules, src/node.stet a node's writes, and src/gossip.stet how nodes exchange changes. src/cluster.stet has the claims about all of the nodes together. NOTES.md has the choices that the spec left open.
 
 An insert takes constant time. A deletion, or a message that brings news, goes over all of that node's rows again, which takes about 10 ms for 100,000. A million rows on three nodes take about 7 s and 2 GB. Nothing is saved between runs.
 
 ## What's proved
-These hold of every node, after any inserts, deletions and merges:
+A proof covers the calls that return, so none of these says that the command can't panic or run out of memory.
+
+Of every node, after any inserts, deletions and merges:
 - No visible row points to a row that's missing, deleted without being restored, or hidden.
 - The visible and hidden rows are exactly those that the three rules above give. So a restored parent has its ancestors, and a deleted row that no visible row needs stays deleted.
 - Two nodes with the same changes have the same visible rows and the same hidden rows, in whatever order the changes came.
 - A node's own insert is visible at once, and no other row comes or goes. Its own deletion removes the row at once and makes none appear, and any other row that goes has lost a parent or had been restored.
-- A node can always take in its own new change, and never loses or alters one that it has taken in.
+- Each write makes one change, which the node can always take in. It records just the changes that the node had, and clashes are judged by that record. A deletion lists just the rows that the node showed, from its target down.
+- A node never loses or alters a change that it has taken in.
+- Just the restored and hidden rows have a list of reasons, and no reason is left out. A restored row's has each of its deletions and each visible child. A hidden row's has each clash that it lost, each hidden parent and each of its own deletions.
+
+Of any number of nodes, whatever the network loses, repeats, delays or cuts:
+- Every node's copy of a change is just as its author made it.
+- A node's questions go to each of its peers in turn. A peer that gets one makes a reply with all of its changes that the asker lacked, if there are any. A node takes in the whole of every reply that it's handed, however late.
+- When a `sync` ends, nodes that the network connects have the same changes, and the same visible and hidden rows.
+
+Of a script's insert:
+- Each reference is read with the policy that's declared for its column, and the new row's links get those same columns and policies.
 
 ## What's only tested
-- That changes get through the faulty network, and that each records correctly which others its node knew of. The proofs take that record as given. Three nodes are compared with an independent model after each step of random runs.
-- That just the restored and hidden rows are explained, and that each reason is true, against the same model.
-- Reading scripts, finding rows by name, giving each reference its declared policy, and the printed text.
+Random runs on three to nine nodes are compared with an independent model after each step. Random scripts on one to eight nodes, with mixed policies, are run through the command, and must print exactly what the model says. Those and the examples are all that check:
+- That messages do get sent and delivered, so that a `sync` ends, and which nodes a cut separates. The largest test has forty nodes.
+- That no reason is false or repeated, how a child came to need its parent, and the order of the reasons.
+- The rest of reading and running a script: that a declaration is read rightly, that no reference is dropped, that a name finds the right row, and that each step does what it says.
+- The printed text. The proofs stop at a node's rows and lists of reasons, and say nothing of what `show` makes of them.
