@@ -81,7 +81,7 @@ Of every node, after any inserts, deletions and merges:
 - A node's own insert is visible at once, and no other row comes or goes. Its own deletion removes the row at once and makes none appear, and any other row that goes has lost a parent or had been restored.
 - Each write makes one change, which the node can always take in. It records just the changes that the node had, and clashes are judged by that record. A deletion lists just the rows that the node showed, from its target down.
 - A node never loses or alters a change that it has taken in.
-- Just the restored and hidden rows have a list of reasons, and no reason is left out. A restored row's has each of its deletions and each visible child. A hidden row's has each clash that it lost, each hidden parent and each of its own deletions.
+- Just the restored and hidden rows have a list of reasons, and no reason is left out. For a restored row, it names each of its deletions and each visible child. For a hidden row, it names each clash that it lost, each hidden parent and each of its own deletions.
 
 Of any number of nodes, whatever the network loses, repeats, delays or cuts:
 - Every node's copy of a change is just as its author made it.
