@@ -149,6 +149,39 @@ test "each of a row's references has its own policy and its own column" with sce
   with_tool(() => expect run_command("", input: script_text) == CommandResult { stdout })
 }
 
+test "a child that points to a restored parent twice doesn't give one reason twice" with scenarios {
+  script_text = """
+    nodes paris tokyo
+    table customers
+    table orders
+    table lines
+    reference orders.payer -> customers child-wins
+    reference orders.receiver -> customers child-wins
+    reference lines.order -> orders child-wins
+    paris: insert customers ann
+    paris: insert orders o1 payer=ann receiver=ann
+    sync
+    paris: delete customers ann
+    tokyo: insert lines l1 order=o1
+    tokyo: insert orders o2 payer=ann receiver=ann
+    sync
+    paris: insert orders o3 payer=ann receiver=ann
+    show paris
+    """
+
+  // Only o2 won a clash, and it won one on each reference.
+  explanation = """
+    Restored customers ann:
+      paris deleted it (change paris.3)
+      orders o1 needs it, since that row was restored too
+      orders o3 needs it, since paris added that row after it was restored
+      orders o2 needs it, since tokyo added that row meanwhile, and orders.payer is child-wins
+      orders o2 needs it, since tokyo added that row meanwhile, and orders.receiver is child-wins
+    """
+
+  with_tool(() => expect run_command("", input: script_text).stdout.contains("\n{explanation}\n\n"))
+}
+
 test "nodes that differ are printed apart" with scenarios {
   script_text = "nodes a b c\ntable t\ncut b\na: insert t row\nsync\nshow\nshow b"
   stdout = "== Line 6: a, c ==\n\nt\n-\nrow\n\n== Line 6: b ==\n\nt\n-\n(no rows)\n\n"
