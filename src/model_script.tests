@@ -221,8 +221,10 @@ fn ModelScript.paragraph(
   id: ChangeId,
   reasons: [Reason],
 ) -> Text {
-  "{fate} {@full_name(outcome, id)}:\n"
-    + reasons.map(reason => "  {@sentence(outcome, id, reason)}\n").join("")
+  // No sentence is said twice, however many references lead to it.
+  var lines: List<Text> = ["{fate} {@full_name(outcome, id)}:\n"]
+  for reason in reasons { lines.push_unique("  {@sentence(outcome, id, reason)}\n") }
+  lines.join("")
 }
 
 fn ModelScript.sentence(self, outcome: Outcome, id: ChangeId, reason: Reason) -> Text {
