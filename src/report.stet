@@ -80,7 +80,9 @@ fn Report.cell(self, content: Content, column: Str) -> Text {
 
 fn Report.explanations(self, fate: Str, reasons: Map<ChangeId, List<Reason>>) -> List<Text> {
   @in_order(reasons.keys()).map(id => {
-    "{fate} {@row(id)}:\n" + reasons[id].map(reason => "  {@reason(id, reason)}\n").join("")
+    // A child's references to one parent each give a reason, and those may read the same.
+    lines = Set.of(reasons[id].map(reason => "  {@reason(id, reason)}\n"))
+    "{fate} {@row(id)}:\n" + lines.into_list().join("")
   })
 }
 
