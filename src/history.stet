@@ -192,31 +192,29 @@ pub spec fn is_sorted_by_depth(changes: [Change]) -> Bool {
   }
 }
 
+// Returns the ids of the changes that someone at this version lacks.
+fn History.ids_after(self, version: Version) -> List<ChangeId> {
+  claim every id: ChangeId {
+    result.has(id) == (has_change(self, id) and not version.has(id))
+  }
+
+  var ids = List<ChangeId>()
+  for node, count in @version.counts {
+    for had in version.count(node)..count { ids.push(ChangeId { node, number: had + 1 }) }
+  }
+
+  ids
+}
+
+fn History.change(self, id: ChangeId) -> Change {
+  if @rows.get(id) is some(row) { :insert(row) } else { :delete(@deletions[id]) }
+}
+
 // Returns what someone at this version lacks, in an order in which they can add it all.
 pub fn History.changes_after(self, version: Version) -> List<Change> {
   claim lists_the_rest(self, version, result) and is_sorted_by_depth(result)
 
-  var changes = List<Change>()
-  if version.has_all(@version) { return changes }
-  for id, row in @rows {
-    invariant every change in changes { holds(self, change) and not version.has(change.stamp().id) }
-    invariant every done, _ in @rows {
-      _rest.has(done) or version.has(done) or has_id(changes, done)
-    }
-
-    if not version.has(id) { changes.push(:insert(row)) }
-  }
-
-  for id, deletion in @deletions {
-    invariant every change in changes { holds(self, change) and not version.has(change.stamp().id) }
-    invariant every done, _ in @rows { version.has(done) or has_id(changes, done) }
-    invariant every done, _ in @deletions {
-      _rest.has(done) or version.has(done) or has_id(changes, done)
-    }
-
-    if not version.has(id) { changes.push(:delete(deletion)) }
-  }
-
+  var changes = @ids_after(version).map(id => @change(id))
   prove lists_the_rest(self, version, changes)
 
   // A change's author had more changes than the author of any of those had.
