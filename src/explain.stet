@@ -3,7 +3,7 @@
 import ./change { ChangeId, Link, Row }
 import ./history { History }
 import ./node { Node }
-import ./view { Tombstones, is_deleted, lists_the_deletions }
+import ./view { is_deleted }
 
 part proofs/explain
 
@@ -76,13 +76,9 @@ pub fn explain(node: Node) -> Explanations {
     tells_all_of_hidden(node, node.history.rows[id], reasons)
   }
 
-  var tombstones = view.find_tombstones(node.history)
-  for _, edit deletions in tombstones { deletions.sort() }
-  prove lists_the_deletions(node.history, tombstones)
-
-  var restored = find_restored(node, tombstones), hidden = ReasonsByRow()
-  ids = node.history.rows.keys().sorted()
-  prove every id: ChangeId { ids.has(id) == node.history.rows.has(id) }
+  var restored = find_restored(node), hidden = ReasonsByRow()
+  ids = (node.view.visible.keys() + node.view.hidden.keys()).sorted()
+  prove every id: ChangeId { ids.has(id) == (node.shows(id) or node.view.hidden.has(id)) }
   for at, id in ids {
     invariant lists_the_restored(node, restored)
     invariant every other, reasons in hidden {
@@ -97,10 +93,10 @@ pub fn explain(node: Node) -> Explanations {
 
     row = node.history.rows[id]
     if node.view.hidden.has(id) {
-      hidden[id] = why_hidden(node, tombstones, row)
-    } else if node.shows(id) {
+      hidden[id] = why_hidden(node, row)
+    } else {
       spec before = restored
-      add_needs(edit restored, node.history, tombstones, row)
+      add_needs(edit restored, node.history, row)
       proof nothing_is_forgotten(node, before, restored)
     }
   }
@@ -108,28 +104,32 @@ pub fn explain(node: Node) -> Explanations {
   Explanations { restored, hidden }
 }
 
-fn find_restored(node: Node, tombstones: Tombstones) -> ReasonsByRow {
-  proved require lists_the_deletions(node.history, tombstones)
+fn find_restored(node: Node) -> ReasonsByRow {
   claim lists_the_restored(node, result)
 
   var restored = ReasonsByRow()
-  for id, deletions in tombstones {
+  for id in node.view.visible {
     invariant every row: ChangeId {
-      restored.has(row) == (tombstones.has(row) and not _rest.has(row) and node.shows(row))
+      restored.has(row)
+        == (node.shows(row) and not _rest.has(row) and is_deleted(node.history, row))
     }
 
     invariant every row, reasons in restored { names_its_deletions(node.history, row, reasons) }
 
-    if node.shows(id) { restored[id] = deletions.map(deletion => :deleted(deletion)) }
+    if node.history.has_deleted(id) { restored[id] = why_deleted(node.history, id) }
   }
-
-  prove every id: ChangeId { tombstones.has(id) == is_deleted(node.history, id) }
 
   restored
 }
 
+fn why_deleted(history: History, row: ChangeId) -> List<Reason> {
+  claim names_its_deletions(history, row, result)
+
+  history.deletions_of(row).sorted().map(id => Reason.deleted(id))
+}
+
 // Tells each of the child's restored parents that it's needed.
-fn add_needs(edit restored: ReasonsByRow, history: History, tombstones: Tombstones, child: Row) {
+fn add_needs(edit restored: ReasonsByRow, history: History, child: Row) {
   claim keeps_reasons(old restored, restored)
   claim names_needs_of(restored, child.stamp.id, child.content.links)
 
@@ -138,31 +138,29 @@ fn add_needs(edit restored: ReasonsByRow, history: History, tombstones: Tombston
     invariant names_needs_of(restored, child.stamp.id, child.content.links[..at])
 
     if edit restored.get(link.parent) is some(reasons) {
-      reasons.push(:needed(child.stamp.id, link, need_of(history, tombstones, child, link)))
+      reasons.push(:needed(child.stamp.id, link, need_of(history, child, link)))
     }
   }
 }
 
-fn why_hidden(node: Node, tombstones: Tombstones, row: Row) -> List<Reason> {
-  proved require lists_the_deletions(node.history, tombstones)
+fn why_hidden(node: Node, row: Row) -> List<Reason> {
   claim tells_all_of_hidden(node, row, result)
 
   var reasons = List<Reason>()
   for at, link in row.content.links {
     invariant every done in row.content.links[..at] { tells_all_of_link(node, row, done, reasons) }
 
-    reasons.append(why_lost_through(node, tombstones, row, link))
+    reasons.append(why_lost_through(node, row, link))
   }
 
-  reasons + deletions_of(tombstones, row.stamp.id).map(id => Reason.deleted(id))
+  reasons + why_deleted(node.history, row.stamp.id)
 }
 
-fn why_lost_through(node: Node, tombstones: Tombstones, row: Row, link: Link) -> List<Reason> {
-  proved require lists_the_deletions(node.history, tombstones)
+fn why_lost_through(node: Node, row: Row, link: Link) -> List<Reason> {
   claim tells_all_of_link(node, row, link, result)
 
   var reasons = List<Reason>()
-  ids = deletions_of(tombstones, link.parent)
+  ids = node.history.deletions_of(link.parent).sorted()
   for at, id in ids {
     invariant every done in ids[..at] {
       not view.loses_to(row, link, node.history.deletions[done])
@@ -176,11 +174,9 @@ fn why_lost_through(node: Node, tombstones: Tombstones, row: Row, link: Link) ->
   reasons
 }
 
-fn need_of(history: History, tombstones: Tombstones, child: Row, link: Link) -> Need {
-  if tombstones.has(child.stamp.id) { return :also_restored }
-  had_clash =
-    tombstones[link.parent].any(id => child.stamp.is_concurrent_with(history.deletions[id].stamp))
+fn need_of(history: History, child: Row, link: Link) -> Need {
+  if history.has_deleted(child.stamp.id) { return :also_restored }
+  had_clash = history.deletions_of(link.parent)
+    .any(id => child.stamp.is_concurrent_with(history.deletions[id].stamp))
   if had_clash { :won_clash } else { :added_later }
 }
-
-fn deletions_of(tombstones: Tombstones, row: ChangeId) -> [ChangeId] { tombstones.get(row) else [] }

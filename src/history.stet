@@ -9,6 +9,7 @@ pub type History {
   pub readonly rows: Map<ChangeId, Row> = Map(),  // These are in the order that they arrived.
   pub readonly deletions: Map<ChangeId, Deletion> = Map(),
   by_name: Map<(Text, Text), List<ChangeId>> = Map(),
+  tombstones: Map<ChangeId, List<ChangeId>> = Map(),  // For each row, the deletions that list it.
 }
   claim every id, row in @rows { row.stamp.id == id and @version.has(id) }
   claim every id, deletion in @deletions { deletion.stamp.id == id and @version.has(id) }
@@ -16,6 +17,7 @@ pub type History {
     every id in deletion.rows { @rows.has(id) }
   }
   claim parents_come_first(@rows)
+  claim lists_the_deletions(@deletions, @tombstones)
 
   // The version counts just the changes that are here, and no id is used twice.
   claim every id: ChangeId { has_change(self, id) == (id.number > 0 and @version.has(id)) }
@@ -47,6 +49,22 @@ pub spec fn parents_come_first(rows: Map<ChangeId, Row>) -> Bool {
         and parent_at < at
     }
   }
+}
+
+spec fn lists_the_deletions(
+  deletions: Map<ChangeId, Deletion>,
+  tombstones: Map<ChangeId, List<ChangeId>>,
+) -> Bool {
+  every row: ChangeId {
+    every id: ChangeId {
+      is_listed(tombstones, row, id)
+        == (deletions.get(id) is some(deletion) and deletion.rows.has(row))
+    }
+  }
+}
+
+spec fn is_listed(lists: Map<ChangeId, List<ChangeId>>, key: ChangeId, id: ChangeId) -> Bool {
+  lists.get(key) is some(ids) and ids.has(id)
 }
 
 // No change has been lost or altered.
@@ -130,6 +148,21 @@ pub fn History.rows_named(self, table: Str, name: Str) -> [ChangeId] {
   @by_name.get((table, name)) else []
 }
 
+// Returns the deletions that list this row, in the order that they arrived.
+pub fn History.deletions_of(self, row: ChangeId) -> [ChangeId] {
+  claim every id: ChangeId {
+    result.has(id) == (@deletions.get(id) is some(deletion) and deletion.rows.has(row))
+  }
+
+  @tombstones.get(row) else []
+}
+
+pub fn History.has_deleted(self, row: ChangeId) -> Bool {
+  claim result == any _, deletion in @deletions { deletion.rows.has(row) }
+
+  not @deletions_of(row).is_empty()
+}
+
 // This is false for a change that's already here or has come too early.
 fn History.is_ready_for(self, change: Change) -> Bool {
   claim result == can_take(self, change)
@@ -165,7 +198,10 @@ pub fn History.append(edit self, take change: Change) {
       @by_name.get_or_insert((row.content.table, row.content.name), []).push(id)
       @rows[id] = row
     }
-    :delete(deletion) => @deletions[id] = deletion
+    :delete(deletion) => {
+      for row in deletion.rows { @tombstones.get_or_insert(row, []).push(id) }
+      @deletions[id] = deletion
+    }
   }
 }
 

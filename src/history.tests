@@ -45,6 +45,13 @@ test "a peer gets just what it lacks, causes first" {
   expect history.changes_after(Version { counts: [2, 1, 7] }).is_empty()
 }
 
+test "a row's deletions can be looked up" {
+  var history = History.new()
+  for change in three_changes() { expect history.add(change) }
+  expect history.deletions_of(ann) == [ChangeId { node: 1, number: 1 }] and history.has_deleted(ann)
+  expect not history.has_deleted(ChangeId { node: 0, number: 2 })
+}
+
 test "changes are concurrent only if neither author had the other" {
   expect stamp(0, 2, [1]).is_concurrent_with(stamp(1, 1, [1]))
   expect not stamp(0, 2, [1, 1]).is_concurrent_with(stamp(1, 1, [1]))

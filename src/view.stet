@@ -66,49 +66,21 @@ pub spec fn has_references_intact(history: History, view: View) -> Bool {
   }
 }
 
-// For each row that was deleted, the deletions that did it.
-pub type Tombstones = Map<ChangeId, List<ChangeId>>
-
-pub spec fn lists_the_deletions(history: History, tombstones: Tombstones) -> Bool {
-  (every row, ids in tombstones {
-    ids.size > 0 and every id in ids {
-      history.deletions.get(id) is some(deletion) and deletion.rows.has(row)
-    }
-  })
-    and every id, deletion in history.deletions {
-      every row in deletion.rows { tombstones.get(row) is some(ids) and ids.has(id) }
-    }
-}
-
-pub fn find_tombstones(history: History) -> Tombstones {
-  claim lists_the_deletions(history, result)
-
-  var tombstones = Tombstones()
-  for id, deletion in history.deletions {
-    for row in deletion.rows { tombstones.get_or_insert(row, []).push(id) }
-  }
-
-  tombstones
-}
-
 // Says whether a row that has this link loses to this deletion of its parent.
 pub fn loses_to(row: Row, link: Link, deletion: Deletion) -> Bool {
   link.policy == :deletion_wins and row.stamp.is_concurrent_with(deletion.stamp)
 }
 
-fn is_beaten(history: History, tombstones: Tombstones, row: Row) -> Bool {
-  proved require lists_the_deletions(history, tombstones)
+fn is_beaten(history: History, row: Row) -> Bool {
   claim result == loses_a_clash(history, row)
 
   row.content.links.any(link => {
-    tombstones.get(link.parent) is some(ids)
-      and ids.any(id => loses_to(row, link, history.deletions[id]))
+    history.deletions_of(link.parent).any(id => loses_to(row, link, history.deletions[id]))
   })
 }
 
 // Parents come first, so one pass follows every chain down.
-fn find_hidden(history: History, tombstones: Tombstones) -> Set<ChangeId> {
-  proved require lists_the_deletions(history, tombstones)
+fn find_hidden(history: History) -> Set<ChangeId> {
   claim hides_the_losers(history, result)
 
   var hidden = Set<ChangeId>()
@@ -121,8 +93,7 @@ fn find_hidden(history: History, tombstones: Tombstones) -> Set<ChangeId> {
     }
 
     row = history.rows.value_at(at)
-    if is_beaten(history, tombstones, row)
-        or row.content.links.any(link => hidden.has(link.parent)) {
+    if is_beaten(history, row) or row.content.links.any(link => hidden.has(link.parent)) {
       hidden.add(row.stamp.id)
     }
   }
@@ -140,8 +111,7 @@ pub fn resolve(history: History) -> View {
   claim follows_the_rules(history, result)
   claim has_references_intact(history, result)
 
-  tombstones = find_tombstones(history)
-  hidden = find_hidden(history, tombstones)
+  hidden = find_hidden(history)
 
   // Going backward meets all of a row's children before the row, so one pass follows every chain
   // up.
@@ -160,7 +130,7 @@ pub fn resolve(history: History) -> View {
 
     row = history.rows.value_at(at)
     id = row.stamp.id
-    if hidden.has(id) or (tombstones.has(id) and not needed.has(id)) { continue }
+    if hidden.has(id) or (history.has_deleted(id) and not needed.has(id)) { continue }
     visible.add(id)
     add_parents(edit needed, row)
   }
