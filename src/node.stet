@@ -6,7 +6,7 @@ import ./history {
 }
 import ./view {
   View, follows_the_rules, has_references_intact, have_same_changes, has_parent_in, is_deleted,
-  loses_a_clash, has_child_in,
+  loses_a_clash, has_child_in, knows_the_children,
 }
 
 part proofs/node
@@ -14,10 +14,11 @@ part proofs/node
 pub type Node {
   pub readonly id: NodeId,
   pub readonly history: History = History.new(),
-  pub readonly view: View = View {},
+  pub readonly view: View = View.new(),
 }
   claim follows_the_rules(@history, @view)
   claim has_references_intact(@history, @view)
+  claim knows_the_children(@history, @view)
   claim every method {
     @id == old @id and keeps_every_change(old @history, @history)
   }
@@ -73,7 +74,7 @@ pub fn Node.insert(edit self, take content: Content) -> ChangeId {
 
   // The row knows of every deletion here, and its parents are visible, so there's nothing to
   // resolve.
-  @view.visible.add(id)
+  @view.show(@history.rows[id])
   id
 }
 
@@ -120,25 +121,16 @@ spec fn is_subtree(node: Node, top: ChangeId, ids: [ChangeId]) -> Bool {
 }
 
 fn Node.visible_subtree(self, top: ChangeId) -> List<ChangeId> {
+  proved require @shows(top)
   claim is_subtree(self, top, result)
 
-  var found = Set<ChangeId>()
-  for at in 0..@history.rows.size {
-    invariant every id in found { @history.rows.position(id) is some(i) and i < at }
-    invariant every id, row in @history.rows {
-      if @history.rows.position(id) is some(i) and i < at and @shows(id) {
-        found.has(id) == (id == top or has_parent_in(row, found))
-      }
-    }
-
-    row = @history.rows.value_at(at)
-    id = row.stamp.id
-    if (id == top or row.content.links.any(link => found.has(link.parent))) and @shows(id) {
-      found.add(id)
-    }
+  var found = Set.of([top]), at = 0
+  while at < found.size {
+    found.extend(@view.visible_children(found.key_at(at)))
+    at += 1
   }
 
-  found.keys()
+  found.into_list()
 }
 
 // Takes in other nodes' changes, and passes over any that it has or isn't ready for.

@@ -5,7 +5,12 @@ import ./history { History }
 
 part proofs/view
 
-pub data View { visible: Set<ChangeId> = Set(), hidden: Set<ChangeId> = Set() }
+pub type View {
+  pub readonly visible: Set<ChangeId> = Set(),
+  pub readonly hidden: Set<ChangeId> = Set(),
+  // For each row, the visible rows that point to it.
+  children: Map<ChangeId, Set<ChangeId>> = Map(),
+}
 
 pub spec fn is_deleted(history: History, id: ChangeId) -> Bool {
   any _, deletion in history.deletions { deletion.rows.has(id) }
@@ -66,6 +71,43 @@ pub spec fn has_references_intact(history: History, view: View) -> Bool {
   }
 }
 
+spec fn has_child(view: View, parent: ChangeId, child: ChangeId) -> Bool {
+  view.children.get(parent) is some(children) and children.has(child)
+}
+
+// The view's lists of children are right.
+pub spec fn knows_the_children(history: History, view: View) -> Bool {
+  every parent: ChangeId {
+    every child: ChangeId {
+      has_child(view, parent, child)
+        == (view.visible.has(child)
+          and history.rows.get(child) is some(row)
+          and points_to(row, parent))
+    }
+  }
+}
+
+pub fn View.new() -> View { View {} }
+
+pub fn View.visible_children(self, parent: ChangeId) -> List<ChangeId> {
+  claim every child: ChangeId { result.has(child) == has_child(self, parent, child) }
+
+  @children.get(parent)?.keys() else []
+}
+
+fn View.has_visible_child(self, parent: ChangeId) -> Bool {
+  claim result == any child: ChangeId { has_child(self, parent, child) }
+
+  @children.get(parent) is some(children) and not children.is_empty()
+}
+
+pub fn View.show(edit self, row: Row) {
+  @visible.add(row.stamp.id)
+  for link in row.content.links {
+    @children.get_or_insert(link.parent, Set()).add(row.stamp.id)
+  }
+}
+
 // Says whether a row that has this link loses to this deletion of its parent.
 pub fn loses_to(row: Row, link: Link, deletion: Deletion) -> Bool {
   link.policy == :deletion_wins and row.stamp.is_concurrent_with(deletion.stamp)
@@ -101,41 +143,25 @@ fn find_hidden(history: History) -> Set<ChangeId> {
   hidden
 }
 
-fn add_parents(edit ids: Set<ChangeId>, row: Row) {
-  claim every id: ChangeId { ids.has(id) == ((old ids).has(id) or points_to(row, id)) }
-
-  for link in row.content.links { ids.add(link.parent) }
-}
-
 pub fn resolve(history: History) -> View {
   claim follows_the_rules(history, result)
   claim has_references_intact(history, result)
 
-  hidden = find_hidden(history)
+  var view = View { hidden: find_hidden(history) }
 
   // Going backward meets all of a row's children before the row, so one pass follows every chain
   // up.
-  var visible = Set<ChangeId>(), needed = Set<ChangeId>()
   for at in reverse 0..history.rows.size {
-    invariant every id in visible {
-      history.rows.position(id) is some(i) and i >= at and not hidden.has(id)
-    }
-
-    invariant every id: ChangeId { needed.has(id) == has_child_in(history, id, visible) }
-    invariant every id, _ in history.rows {
-      if history.rows.position(id) is some(i) and i >= at and not hidden.has(id) {
-        visible.has(id) == (not is_deleted(history, id) or needed.has(id))
-      }
-    }
-
     row = history.rows.value_at(at)
     id = row.stamp.id
-    if hidden.has(id) or (history.has_deleted(id) and not needed.has(id)) { continue }
-    visible.add(id)
-    add_parents(edit needed, row)
+    if view.hidden.has(id) or (history.has_deleted(id) and not view.has_visible_child(id)) {
+      continue
+    }
+
+    view.show(row)
   }
 
-  View { visible, hidden }
+  view
 }
 
 // The Maps' `==` ignores the order in which the changes arrived.

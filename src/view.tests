@@ -31,7 +31,8 @@ fn Story.delete(edit self, rows: [ChangeId]) -> ChangeId {
 }
 
 fn Story.shows(self, visible: [ChangeId], hidden: [ChangeId] = []) -> Bool {
-  resolve(@history) == View { visible: Set.of(visible), hidden: Set.of(hidden) }
+  view = resolve(@history)
+  view.visible == Set.of(visible) and view.hidden == Set.of(hidden)
 }
 
 test "a child that wins restores its parent, whose other children stay deleted" {
