@@ -9,6 +9,7 @@ pub type History {
   pub readonly rows: Map<ChangeId, Row> = Map(),  // These are in the order that they arrived.
   pub readonly deletions: Map<ChangeId, Deletion> = Map(),
   by_name: Map<(Text, Text), List<ChangeId>> = Map(),
+  children: Map<ChangeId, List<ChangeId>> = Map(),    // For each row, the rows that point to it.
   tombstones: Map<ChangeId, List<ChangeId>> = Map(),  // For each row, the deletions that list it.
 }
   claim every id, row in @rows { row.stamp.id == id and @version.has(id) }
@@ -17,6 +18,7 @@ pub type History {
     every id in deletion.rows { @rows.has(id) }
   }
   claim parents_come_first(@rows)
+  claim lists_the_children(@rows, @children)
   claim lists_the_deletions(@deletions, @tombstones)
 
   // The version counts just the changes that are here, and no id is used twice.
@@ -40,6 +42,10 @@ pub spec fn holds(history: History, change: Change) -> Bool {
   change_at(history, change.stamp().id) == change
 }
 
+pub spec fn points_to(row: Row, parent: ChangeId) -> Bool {
+  any link in row.content.links { link.parent == parent }
+}
+
 // This also means that rows never point to each other in a circle, even if their tables do.
 pub spec fn parents_come_first(rows: Map<ChangeId, Row>) -> Bool {
   every id, row in rows {
@@ -47,6 +53,17 @@ pub spec fn parents_come_first(rows: Map<ChangeId, Row>) -> Bool {
       rows.position(link.parent) is some(parent_at)
         and rows.position(id) is some(at)
         and parent_at < at
+    }
+  }
+}
+
+spec fn lists_the_children(
+  rows: Map<ChangeId, Row>,
+  children: Map<ChangeId, List<ChangeId>>,
+) -> Bool {
+  every parent: ChangeId {
+    every id: ChangeId {
+      is_listed(children, parent, id) == (rows.get(id) is some(row) and points_to(row, parent))
     }
   }
 }
@@ -148,6 +165,15 @@ pub fn History.rows_named(self, table: Str, name: Str) -> [ChangeId] {
   @by_name.get((table, name)) else []
 }
 
+// Returns every row that points to this one, whether or not it's visible.
+pub fn History.children_of(self, parent: ChangeId) -> [ChangeId] {
+  claim every id: ChangeId {
+    result.has(id) == (@rows.get(id) is some(row) and points_to(row, parent))
+  }
+
+  @children.get(parent) else []
+}
+
 // Returns the deletions that list this row, in the order that they arrived.
 pub fn History.deletions_of(self, row: ChangeId) -> [ChangeId] {
   claim every id: ChangeId {
@@ -196,6 +222,7 @@ pub fn History.append(edit self, take change: Change) {
   match take change {
     :insert(row) => {
       @by_name.get_or_insert((row.content.table, row.content.name), []).push(id)
+      for link in row.content.links { @children.get_or_insert(link.parent, []).push(id) }
       @rows[id] = row
     }
     :delete(deletion) => {
@@ -240,6 +267,20 @@ fn History.ids_after(self, version: Version) -> List<ChangeId> {
   }
 
   ids
+}
+
+// Returns the rows that are inserted or deleted by the changes that someone at this version lacks.
+pub fn History.rows_touched_after(self, version: Version) -> List<ChangeId> {
+  var touched = List<ChangeId>()
+  for id in @ids_after(version) {
+    if @deletions.get(id) is some(deletion) {
+      touched.extend(deletion.rows)
+    } else {
+      touched.push(id)
+    }
+  }
+
+  touched
 }
 
 fn History.change(self, id: ChangeId) -> Change {

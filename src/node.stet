@@ -104,10 +104,9 @@ pub fn Node.delete(edit self, target: ChangeId) {
   }
 
   deletion = Deletion { stamp: @next_stamp(), target, rows: @visible_subtree(target) }
-  spec made = deletion
   @history.append(:delete(deletion))
-  @view = view.resolve(@history)
-  proof deletion_takes_effect(old self, made, @history, @view)
+  @view.update(@history, deletion.rows)
+  proof deletion_takes_effect(old self, deletion, @history, @view)
 }
 
 // All of `ids` are visible, and a visible row is among them just if it's the top or has a parent
@@ -143,10 +142,9 @@ pub fn Node.merge(edit self, take changes: List<Change>) {
     every change in old changes { holds(@history, change) }
   }
 
-  var has_news = false
+  before = copy @history.version
   for at, change in take changes {
     invariant keeps_every_change(old @history, @history)
-    invariant has_news or identical(@history, old @history)
     invariant takes_only(old @history, old changes, @history)
     invariant if are_in_order {
       every i in 0..at { holds(@history, (old changes)[i]) }
@@ -156,8 +154,8 @@ pub fn Node.merge(edit self, take changes: List<Change>) {
       history.next_is_ready(old @history, old changes, at, @history)
     }
 
-    if @history.add(change) { has_news = true }
+    _ = @history.add(change)
   }
 
-  if has_news { @view = view.resolve(@history) }
+  @view.update(@history, @history.rows_touched_after(before))
 }

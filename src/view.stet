@@ -1,7 +1,7 @@
 // Works out which rows are visible, from a node's changes alone. A row that isn't visible is either
 // deleted or *hidden*, which means that it lost a clash, or that one of its ancestors did.
 import ./change { ChangeId, Deletion, Link, Row }
-import ./history { History }
+import ./history { History, points_to }
 
 part proofs/view
 
@@ -25,10 +25,6 @@ pub spec fn loses_a_clash(history: History, row: Row) -> Bool {
         and not row.stamp.seen.has(deletion.stamp.id)
     }
   }
-}
-
-pub spec fn points_to(row: Row, parent: ChangeId) -> Bool {
-  any link in row.content.links { link.parent == parent }
 }
 
 pub spec fn has_parent_in(row: Row, ids: Set<ChangeId>) -> Bool {
@@ -108,6 +104,13 @@ pub fn View.show(edit self, row: Row) {
   }
 }
 
+fn View.stop_showing(edit self, row: Row) {
+  @visible.swap_remove(row.stamp.id)
+  for link in row.content.links {
+    if edit @children.get(link.parent) is some(children) { children.swap_remove(row.stamp.id) }
+  }
+}
+
 // Says whether a row that has this link loses to this deletion of its parent.
 pub fn loses_to(row: Row, link: Link, deletion: Deletion) -> Bool {
   link.policy == :deletion_wins and row.stamp.is_concurrent_with(deletion.stamp)
@@ -121,47 +124,47 @@ fn is_beaten(history: History, row: Row) -> Bool {
   })
 }
 
-// Parents come first, so one pass follows every chain down.
-fn find_hidden(history: History) -> Set<ChangeId> {
-  claim hides_the_losers(history, result)
+// Brings the view up to date, given the rows that have been inserted or deleted since it was right.
+// It starts from those, and only follows references for as long as rows change.
+pub fn View.update(edit self, history: History, touched: [ChangeId]) {
+  claim follows_the_rules(history, self) and knows_the_children(history, self)
+  claim has_references_intact(history, self)
 
-  var hidden = Set<ChangeId>()
-  for at in 0..history.rows.size {
-    invariant every id in hidden { history.rows.position(id) is some(i) and i < at }
-    invariant every id, row in history.rows {
-      if history.rows.position(id) is some(i) and i < at {
-        hidden.has(id) == (loses_a_clash(history, row) or has_parent_in(row, hidden))
-      }
-    }
-
-    row = history.rows.value_at(at)
-    if is_beaten(history, row) or row.content.links.any(link => hidden.has(link.parent)) {
-      hidden.add(row.stamp.id)
-    }
-  }
-
-  hidden
+  suspects = touched + touched.flat_map(id => copy history.children_of(id))
+  losers = @hide_the_losers(history, suspects)
+  @settle(history, touched + losers)
 }
 
-pub fn resolve(history: History) -> View {
-  claim follows_the_rules(history, result)
-  claim has_references_intact(history, result)
-
-  var view = View { hidden: find_hidden(history) }
-
-  // Going backward meets all of a row's children before the row, so one pass follows every chain
-  // up.
-  for at in reverse 0..history.rows.size {
-    row = history.rows.value_at(at)
-    id = row.stamp.id
-    if view.hidden.has(id) or (history.has_deleted(id) and not view.has_visible_child(id)) {
-      continue
+// Follows chains down from the pending rows, and returns those that it hid.
+fn View.hide_the_losers(
+  edit self,
+  history: History,
+  take pending: List<ChangeId>,
+) -> List<ChangeId> {
+  var losers = List<ChangeId>()
+  while pending.pop() is some(id) {
+    if @hidden.has(id) { continue }
+    row = history.rows[id]
+    if is_beaten(history, row) or row.content.links.any(link => @hidden.has(link.parent)) {
+      @hidden.add(id)
+      losers.push(id)
+      pending.extend(history.children_of(id))
     }
-
-    view.show(row)
   }
 
-  view
+  losers
+}
+
+// Follows chains up from the pending rows, since one that comes or goes may do the same to a
+// parent.
+fn View.settle(edit self, history: History, take pending: List<ChangeId>) {
+  while pending.pop() is some(id) {
+    should_show = not @hidden.has(id) and (not history.has_deleted(id) or @has_visible_child(id))
+    if should_show == @visible.has(id) { continue }
+    row = history.rows[id]
+    if should_show { @show(row) } else { @stop_showing(row) }
+    pending.append(row.content.links.map(link => link.parent))
+  }
 }
 
 // The Maps' `==` ignores the order in which the changes arrived.

@@ -1,8 +1,14 @@
-import ./change { Content, Policy, Stamp, Version }
+import ./change { Change, Content, Policy, Stamp, Version }
 
 // Builds a history in which each change is made by a node of its own, knowing of just the changes
 // that it names and those that they knew of.
-type Story { history: History = History.new() }
+type Story { history: History = History.new(), view: View = View.new() }
+
+fn Story.add(edit self, change: Change) {
+  before = copy @history.version
+  expect @history.add(change)
+  @view.update(@history, @history.rows_touched_after(before))
+}
 
 fn Story.stamp(self, knowing: [ChangeId]) -> Stamp {
   var seen = Version {}
@@ -20,19 +26,21 @@ fn Story.stamp(self, knowing: [ChangeId]) -> Stamp {
 fn Story.insert(edit self, parents: [(ChangeId, Policy)], knowing: [ChangeId] = []) -> ChangeId {
   stamp = @stamp(parents.map(parent => parent.0) + knowing)
   links = parents.map(((parent, policy)) => Link { column: "parent", parent, policy })
-  expect @history.add(:insert(Row { stamp, content: Content { table: "t", name: "r", links } }))
+  @add(:insert(Row { stamp, content: Content { table: "t", name: "r", links } }))
   stamp.id
 }
 
 fn Story.delete(edit self, rows: [ChangeId]) -> ChangeId {
   stamp = @stamp(rows)
-  expect @history.add(:delete(Deletion { stamp, target: rows[0], rows }))
+  @add(:delete(Deletion { stamp, target: rows[0], rows }))
   stamp.id
 }
 
+// The view has to be the same whether the changes came one by one, or all at once.
 fn Story.shows(self, visible: [ChangeId], hidden: [ChangeId] = []) -> Bool {
-  view = resolve(@history)
-  view.visible == Set.of(visible) and view.hidden == Set.of(hidden)
+  var at_once = View.new()
+  at_once.update(@history, @history.rows.keys())
+  [@view, at_once].all(view => view.visible == Set.of(visible) and view.hidden == Set.of(hidden))
 }
 
 test "a child that wins restores its parent, whose other children stay deleted" {

@@ -1,6 +1,6 @@
 #!/bin/sh
-# A small step mustn't cost more because the tables are large. Each of these scripts takes a second
-# or two, and would take many minutes if each step went over all of the rows.
+# A small step mustn't cost more because the tables are large. Each of these scripts takes seconds,
+# and would take many minutes if each step went over all of the rows.
 set -eu
 
 # Runs the file called script, and keeps what it prints in the file called out.
