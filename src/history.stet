@@ -4,13 +4,15 @@ import ./change { Change, ChangeId, Deletion, Row, Version }
 
 part proofs/history
 
+type IdsByRow = Map<ChangeId, List<ChangeId>>
+
 pub type History {
   pub readonly version: Version = Version {},
   pub readonly rows: Map<ChangeId, Row> = Map(),  // These are in the order that they arrived.
   pub readonly deletions: Map<ChangeId, Deletion> = Map(),
   by_name: Map<(Text, Text), List<ChangeId>> = Map(),
-  children: Map<ChangeId, List<ChangeId>> = Map(),    // For each row, the rows that point to it.
-  tombstones: Map<ChangeId, List<ChangeId>> = Map(),  // For each row, the deletions that list it.
+  children: IdsByRow = Map(),    // For each row, the rows that point to it.
+  tombstones: IdsByRow = Map(),  // For each row, the deletions that list it.
 }
   claim every id, row in @rows { row.stamp.id == id and @version.has(id) }
   claim every id, deletion in @deletions { deletion.stamp.id == id and @version.has(id) }
@@ -57,10 +59,7 @@ pub spec fn parents_come_first(rows: Map<ChangeId, Row>) -> Bool {
   }
 }
 
-spec fn lists_the_children(
-  rows: Map<ChangeId, Row>,
-  children: Map<ChangeId, List<ChangeId>>,
-) -> Bool {
+spec fn lists_the_children(rows: Map<ChangeId, Row>, children: IdsByRow) -> Bool {
   every parent: ChangeId {
     every id: ChangeId {
       is_listed(children, parent, id) == (rows.get(id) is some(row) and points_to(row, parent))
@@ -68,10 +67,7 @@ spec fn lists_the_children(
   }
 }
 
-spec fn lists_the_deletions(
-  deletions: Map<ChangeId, Deletion>,
-  tombstones: Map<ChangeId, List<ChangeId>>,
-) -> Bool {
+spec fn lists_the_deletions(deletions: Map<ChangeId, Deletion>, tombstones: IdsByRow) -> Bool {
   every row: ChangeId {
     every id: ChangeId {
       is_listed(tombstones, row, id)
@@ -80,7 +76,7 @@ spec fn lists_the_deletions(
   }
 }
 
-spec fn is_listed(lists: Map<ChangeId, List<ChangeId>>, key: ChangeId, id: ChangeId) -> Bool {
+spec fn is_listed(lists: IdsByRow, key: ChangeId, id: ChangeId) -> Bool {
   lists.get(key) is some(ids) and ids.has(id)
 }
 
@@ -88,6 +84,14 @@ spec fn is_listed(lists: Map<ChangeId, List<ChangeId>>, key: ChangeId, id: Chang
 pub spec fn keeps_every_change(before: History, after: History) -> Bool {
   (every id, row in before.rows { after.rows.get(id) == row })
     and every id, deletion in before.deletions { after.deletions.get(id) == deletion }
+}
+
+// The list has each row that's been inserted or deleted since `before`.
+pub spec fn touches_only(before: History, after: History, touched: [ChangeId]) -> Bool {
+  (every id, _ in after.rows { before.rows.has(id) or touched.has(id) })
+    and every id, deletion in after.deletions {
+      before.deletions.has(id) or every row in deletion.rows { touched.has(row) }
+    }
 }
 
 // This is its author's next change, and all that it builds on is here.
@@ -222,13 +226,33 @@ pub fn History.append(edit self, take change: Change) {
   match take change {
     :insert(row) => {
       @by_name.get_or_insert((row.content.table, row.content.name), []).push(id)
-      for link in row.content.links { @children.get_or_insert(link.parent, []).push(id) }
+      list_under(edit @children, row.content.links.map(link => link.parent), id)
       @rows[id] = row
     }
     :delete(deletion) => {
-      for row in deletion.rows { @tombstones.get_or_insert(row, []).push(id) }
+      list_under(edit @tombstones, deletion.rows, id)
       @deletions[id] = deletion
     }
+  }
+}
+
+fn list_under(edit lists: IdsByRow, rows: [ChangeId], id: ChangeId) {
+  claim every row: ChangeId {
+    every other: ChangeId {
+      is_listed(lists, row, other)
+        == (is_listed(old lists, row, other) or (other == id and rows.has(row)))
+    }
+  }
+
+  for at, row in rows {
+    invariant every key: ChangeId {
+      every other: ChangeId {
+        is_listed(lists, key, other)
+          == (is_listed(old lists, key, other) or (other == id and rows[..at].has(key)))
+      }
+    }
+
+    lists.get_or_insert(row, []).push(id)
   }
 }
 
@@ -263,7 +287,23 @@ fn History.ids_after(self, version: Version) -> List<ChangeId> {
 
   var ids = List<ChangeId>()
   for node, count in @version.counts {
-    for had in version.count(node)..count { ids.push(ChangeId { node, number: had + 1 }) }
+    invariant every id: ChangeId {
+      ids.has(id) == (id.node < node and @version.has(id) and not version.has(id))
+    }
+
+    var number = version.count(node)
+    while number < count {
+      invariant version.count(node) <= number and number <= max(count, version.count(node))
+      invariant every id: ChangeId {
+        ids.has(id)
+          == ((id.node < node or (id.node == node and id.number <= number))
+            and @version.has(id)
+            and not version.has(id))
+      }
+
+      number += 1
+      ids.push(ChangeId { node, number })
+    }
   }
 
   ids
@@ -271,8 +311,21 @@ fn History.ids_after(self, version: Version) -> List<ChangeId> {
 
 // Returns the rows that are inserted or deleted by the changes that someone at this version lacks.
 pub fn History.rows_touched_after(self, version: Version) -> List<ChangeId> {
+  claim every id, _ in @rows { version.has(id) or result.has(id) }
+  claim every id, deletion in @deletions {
+    version.has(id) or every row in deletion.rows { result.has(row) }
+  }
+
   var touched = List<ChangeId>()
-  for id in @ids_after(version) {
+  ids = @ids_after(version)
+  for at, id in ids {
+    invariant every done in ids[..at] {
+      match @deletions.get(done) {
+        some(deletion) => every row in deletion.rows { touched.has(row) }
+        none => touched.has(done)
+      }
+    }
+
     if @deletions.get(id) is some(deletion) {
       touched.extend(deletion.rows)
     } else {

@@ -72,9 +72,9 @@ pub fn Node.insert(edit self, take content: Content) -> ChangeId {
   id = stamp.id
   @history.append(:insert(Row { stamp, content }))
 
-  // The row knows of every deletion here, and its parents are visible, so there's nothing to
-  // resolve.
+  // The row knows of every deletion here, and its parents are visible, so no other row changes.
   @view.show(@history.rows[id])
+  proof insert_takes_effect(old self, @history.rows[id], @history, @view)
   id
 }
 
@@ -105,6 +105,7 @@ pub fn Node.delete(edit self, target: ChangeId) {
 
   deletion = Deletion { stamp: @next_stamp(), target, rows: @visible_subtree(target) }
   @history.append(:delete(deletion))
+  proof view.stays_right_elsewhere(old @history, @view, @history, deletion.rows)
   @view.update(@history, deletion.rows)
   proof deletion_takes_effect(old self, deletion, @history, @view)
 }
@@ -125,6 +126,16 @@ fn Node.visible_subtree(self, top: ChangeId) -> List<ChangeId> {
 
   var found = Set.of([top]), at = 0
   while at < found.size {
+    invariant found.has(top) and every id in found {
+      @shows(id) and (id == top or has_parent_in(@history.rows[id], found))
+    }
+
+    invariant every id, row in @history.rows {
+      every link in row.content.links {
+        if @shows(id) and found.position(link.parent) is some(i) and i < at { found.has(id) }
+      }
+    }
+
     found.extend(@view.visible_children(found.key_at(at)))
     at += 1
   }
@@ -157,5 +168,7 @@ pub fn Node.merge(edit self, take changes: List<Change>) {
     _ = @history.add(change)
   }
 
-  @view.update(@history, @history.rows_touched_after(before))
+  touched = @history.rows_touched_after(before)
+  proof view.stays_right_elsewhere(old @history, @view, @history, touched)
+  @view.update(@history, touched)
 }

@@ -1,7 +1,7 @@
 // Works out which rows are visible, from a node's changes alone. A row that isn't visible is either
 // deleted or *hidden*, which means that it lost a clash, or that one of its ancestors did.
 import ./change { ChangeId, Deletion, Link, Row }
-import ./history { History, points_to }
+import ./history { History, keeps_every_change, points_to, touches_only }
 
 part proofs/view
 
@@ -98,15 +98,59 @@ fn View.has_visible_child(self, parent: ChangeId) -> Bool {
 }
 
 pub fn View.show(edit self, row: Row) {
+  claim identical(@hidden, old @hidden)
+  claim every id: ChangeId {
+    @visible.has(id) == (id == row.stamp.id or (old @visible).has(id))
+  }
+
+  claim every parent: ChangeId {
+    every child: ChangeId {
+      has_child(self, parent, child)
+        == (has_child(old self, parent, child)
+          or (child == row.stamp.id and points_to(row, parent)))
+    }
+  }
+
   @visible.add(row.stamp.id)
-  for link in row.content.links {
+  for at, link in row.content.links {
+    invariant every parent: ChangeId {
+      every child: ChangeId {
+        has_child(self, parent, child)
+          == (has_child(old self, parent, child)
+            or (child == row.stamp.id
+              and any done in row.content.links[..at] { done.parent == parent }))
+      }
+    }
+
     @children.get_or_insert(link.parent, Set()).add(row.stamp.id)
   }
 }
 
 fn View.stop_showing(edit self, row: Row) {
+  claim identical(@hidden, old @hidden)
+  claim every id: ChangeId {
+    @visible.has(id) == (id != row.stamp.id and (old @visible).has(id))
+  }
+
+  claim every parent: ChangeId {
+    every child: ChangeId {
+      has_child(self, parent, child)
+        == (has_child(old self, parent, child)
+          and not (child == row.stamp.id and points_to(row, parent)))
+    }
+  }
+
   @visible.swap_remove(row.stamp.id)
-  for link in row.content.links {
+  for at, link in row.content.links {
+    invariant every parent: ChangeId {
+      every child: ChangeId {
+        has_child(self, parent, child)
+          == (has_child(old self, parent, child)
+            and not (child == row.stamp.id
+              and any done in row.content.links[..at] { done.parent == parent }))
+      }
+    }
+
     if edit @children.get(link.parent) is some(children) { children.swap_remove(row.stamp.id) }
   }
 }
@@ -127,6 +171,7 @@ fn is_beaten(history: History, row: Row) -> Bool {
 // Brings the view up to date, given the rows that have been inserted or deleted since it was right.
 // It starts from those, and only follows references for as long as rows change.
 pub fn View.update(edit self, history: History, touched: [ChangeId]) {
+  proved require is_right_apart_from(history, self, touched)
   claim follows_the_rules(history, self) and knows_the_children(history, self)
   claim has_references_intact(history, self)
 
@@ -141,8 +186,18 @@ fn View.hide_the_losers(
   history: History,
   take pending: List<ChangeId>,
 ) -> List<ChangeId> {
+  proved require hides_all_but(history, @hidden, pending)
+  claim hides_the_losers(history, @hidden)
+  claim identical(@visible, old @visible) and identical(@children, old @children)
+  claim every id: ChangeId { @hidden.has(id) == ((old @hidden).has(id) or result.has(id)) }
+
   var losers = List<ChangeId>()
   while pending.pop() is some(id) {
+    invariant hides_all_but(history, @hidden, pending)
+    invariant every other: ChangeId {
+      @hidden.has(other) == ((old @hidden).has(other) or losers.has(other))
+    }
+
     if @hidden.has(id) { continue }
     row = history.rows[id]
     if is_beaten(history, row) or row.content.links.any(link => @hidden.has(link.parent)) {
@@ -158,7 +213,14 @@ fn View.hide_the_losers(
 // Follows chains up from the pending rows, since one that comes or goes may do the same to a
 // parent.
 fn View.settle(edit self, history: History, take pending: List<ChangeId>) {
+  proved require knows_the_children(history, self) and settles_all_but(history, self, pending)
+  claim knows_the_children(history, self) and settles_all_but(history, self, [])
+  claim identical(@hidden, old @hidden)
+
   while pending.pop() is some(id) {
+    invariant knows_the_children(history, self) and settles_all_but(history, self, pending)
+    invariant identical(@hidden, old @hidden)
+
     should_show = not @hidden.has(id) and (not history.has_deleted(id) or @has_visible_child(id))
     if should_show == @visible.has(id) { continue }
     row = history.rows[id]

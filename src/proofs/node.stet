@@ -1,5 +1,24 @@
-// Why a node's own deletion does what its user asked.
+// Why a node's own writes do what its user asked.
 part of node
+
+// A row that knew of every deletion, and whose parents are visible, only has to be shown.
+proof fn insert_takes_effect(node: Node, row: Row, after: History, now: View) {
+  require adds_only(node.history, :insert(row), after), is_next_stamp(node, row.stamp)
+  require every link in row.content.links { node.shows(link.parent) }
+  require identical(now.hidden, node.view.hidden)
+  require every id: ChangeId {
+    now.visible.has(id) == (id == row.stamp.id or node.shows(id))
+  }
+
+  claim follows_the_rules(after, now) and has_references_intact(after, now)
+
+  prove not loses_a_clash(after, row) and not is_deleted(after, row.stamp.id)
+  prove view.hides_the_losers(after, now.hidden)
+  prove every id: ChangeId {
+    has_child_in(after, id, now.visible)
+      == (has_child_in(node.history, id, node.view.visible) or history.points_to(row, id))
+  }
+}
 
 // `after` is the node's history with one more deletion, which knew of all the rest.
 spec fn adds_deletion(node: Node, deletion: Deletion, after: History) -> Bool {

@@ -1,5 +1,76 @@
-// The inductions behind view's lemmas.
+// Why an update only has to start from the touched rows, and the inductions behind view's lemmas.
 part of view
+
+spec fn should_hide(history: History, hidden: Set<ChangeId>, row: Row) -> Bool {
+  loses_a_clash(history, row) or has_parent_in(row, hidden)
+}
+
+spec fn hides_only_losers(history: History, hidden: Set<ChangeId>) -> Bool {
+  every id in hidden {
+    history.rows.get(id) is some(row) and should_hide(history, hidden, row)
+  }
+}
+
+spec fn hides_all_but(history: History, hidden: Set<ChangeId>, pending: [ChangeId]) -> Bool {
+  hides_only_losers(history, hidden) and every id, row in history.rows {
+    if should_hide(history, hidden, row) { hidden.has(id) or pending.has(id) }
+  }
+}
+
+spec fn is_settled(history: History, view: View, id: ChangeId) -> Bool {
+  view.visible.has(id)
+    == (not view.hidden.has(id)
+      and (not is_deleted(history, id) or has_child_in(history, id, view.visible)))
+}
+
+spec fn settles_all_but(history: History, view: View, pending: [ChangeId]) -> Bool {
+  (every id in view.visible { history.rows.has(id) })
+    and every id, _ in history.rows { pending.has(id) or is_settled(history, view, id) }
+}
+
+// Only a touched row may be wrongly visible or not, and only it or its child may be yet to be
+// hidden.
+pub spec fn is_right_apart_from(history: History, view: View, touched: [ChangeId]) -> Bool {
+  knows_the_children(history, view)
+    and settles_all_but(history, view, touched)
+    and hides_only_losers(history, view.hidden)
+    and every id, row in history.rows {
+      if should_hide(history, view.hidden, row) {
+        view.hidden.has(id)
+          or touched.has(id)
+          or any link in row.content.links { touched.has(link.parent) }
+      }
+    }
+}
+
+pub proof fn stays_right_elsewhere(
+  before: History,
+  view: View,
+  after: History,
+  touched: [ChangeId],
+) {
+  require follows_the_rules(before, view), knows_the_children(before, view)
+  require keeps_every_change(before, after), touches_only(before, after, touched)
+  claim is_right_apart_from(after, view, touched)
+
+  prove every id in view.visible {
+    after.rows.get(id) == before.rows.get(id) and before.rows.has(id)
+  }
+
+  prove knows_the_children(after, view)
+  prove every id, _ in after.rows { touched.has(id) or is_settled(after, view, id) } by {
+    prove has_child_in(after, id, view.visible) == has_child_in(before, id, view.visible)
+    prove touched.has(id) or is_deleted(after, id) == is_deleted(before, id)
+  }
+
+  prove every _, row in before.rows { not loses_a_clash(before, row) or loses_a_clash(after, row) }
+  prove hides_only_losers(after, view.hidden)
+  prove every _, row in before.rows {
+    if loses_a_clash(after, row) {
+      loses_a_clash(before, row) or any link in row.content.links { touched.has(link.parent) }
+    }
+  }
+}
 
 // By induction from parents to children.
 pub proof fn hidden_agree_before(
