@@ -75,6 +75,12 @@ pub fn Cluster.heal(edit self) { @network.heal() }
 // Runs one round. A reply is sent in the round that its question arrives, so it takes at least two
 // rounds for a change to reach another node.
 pub fn Cluster.tick(edit self) {
+  // Each round is the next one, and its number decides whose turn it is to be asked.
+  claim @network.counts.rounds == old @network.counts.rounds + 1
+  claim before gossip.ask(_, node_count, round) {
+    node_count == old @nodes.size and round == old @network.counts.rounds
+  }
+
   for node in @nodes {
     if gossip.ask(node, @nodes.size, @network.counts.rounds) is some(question) {
       @network.send(question)
@@ -85,6 +91,7 @@ pub fn Cluster.tick(edit self) {
   spec all_arrived = arrived
   for envelope in take arrived {
     invariant have_grown(old @nodes, @nodes)
+    invariant @network.counts.rounds == old @network.counts.rounds + 1
 
     proof stay_genuine(old @nodes, @nodes, all_arrived)
     @hand_over(envelope)
@@ -93,6 +100,7 @@ pub fn Cluster.tick(edit self) {
 
 fn Cluster.hand_over(edit self, take envelope: Envelope<Message>) {
   proved require is_genuine(@nodes, envelope)
+  claim @network.counts.rounds == old @network.counts.rounds
 
   // A node takes in the whole of a reply, however late or often it comes.
   claim if old envelope.message is :changes(changes) {

@@ -79,6 +79,7 @@ pub fn Network.send<M: Copy>(edit self, take envelope: Envelope<M>) {
 // Returns the messages that arrive in this round, in any order.
 pub fn Network.deliver(edit self) -> List<Envelope<M>> {
   claim are_among(result, old @in_flight) and are_among(@in_flight, old @in_flight)
+  claim @counts.rounds == old @counts.rounds + 1
 
   @counts.rounds += 1
   var arrived = List<Envelope<M>>()
