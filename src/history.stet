@@ -287,13 +287,8 @@ fn History.ids_after(self, version: Version) -> List<ChangeId> {
 
   var ids = List<ChangeId>()
   for node, count in @version.counts {
-    invariant every id: ChangeId {
-      ids.has(id) == (id.node < node and @version.has(id) and not version.has(id))
-    }
-
     var number = version.count(node)
     while number < count {
-      invariant version.count(node) <= number and number <= max(count, version.count(node))
       invariant every id: ChangeId {
         ids.has(id)
           == ((id.node < node or (id.node == node and id.number <= number))

@@ -21,6 +21,7 @@ proof fn keeps_each(before: History, after: History) {
 proof fn stay_genuine(before: [Node], after: [Node], envelopes: [Envelope<Message>]) {
   require have_grown(before, after), every envelope in envelopes { is_genuine(before, envelope) }
   claim every envelope in envelopes { is_genuine(after, envelope) } by {
+    // A message stays sound as its sender and its receiver get more changes.
     keeps_each(before[envelope.from].history, after[envelope.from].history)
     keeps_each(before[envelope.to].history, after[envelope.to].history)
   }
@@ -56,7 +57,6 @@ proof fn write_is_causal(node: Node, change: Change, after: History) {
     if builds_on(change, id) { has_change(node.history, id) }
   }
 
-  prove identical(change.stamp().seen.counts, node.history.version.counts)
   prove depth(change) == node.history.version.counts.sum()
   prove every id: ChangeId {
     if change_at(node.history, id) is some(earlier) { depth(earlier) < depth(change) }

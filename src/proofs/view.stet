@@ -113,6 +113,20 @@ proof fn visible_agree_from(a: History, a_view: View, b: History, b_view: View, 
     id = a.rows.key_at(start)
     prove b.rows.has(id)
     prove is_deleted(a, id) == is_deleted(b, id)
-    prove has_child_in(a, id, a_view.visible) == has_child_in(b, id, b_view.visible)
+
+    // Its children come later, so the views agree on them.
+    has_child_in_both(a, a_view.visible, b, b_view.visible, id)
   }
+}
+
+proof fn has_child_in_both(
+  a: History,
+  a_ids: Set<ChangeId>,
+  b: History,
+  b_ids: Set<ChangeId>,
+  parent: ChangeId,
+) {
+  require a.rows == b.rows
+  require every id, row in a.rows { not points_to(row, parent) or a_ids.has(id) == b_ids.has(id) }
+  claim has_child_in(a, parent, a_ids) == has_child_in(b, parent, b_ids)
 }
