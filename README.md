@@ -55,7 +55,7 @@ Declarations come first. Words are quoted as in a shell, and `#` starts a commen
 | `heal` | Ends every cut. |
 | `tick [ROUNDS]` | Runs the network for a round, or several. A change needs at least two to reach another node. |
 | `sync` | Runs it until the nodes that can reach each other have the same changes. |
-| `show [NODE...]` | Prints the tables and explanations, once for nodes that agree. A script with no `show` gets one at its end. |
+| `show [NODE...]` | Prints the tables and explanations, once for nodes whose text is the same. A script with no `show` gets one at its end. |
 | `stats` | Prints what the network has done to the messages so far. |
 
 Changes only travel during `tick` and `sync`. Each insert makes a row of its own, so if two rows have had one name, each is printed with the change that made it, as in `ann@paris.1`. A script can name a row that way too.
@@ -69,10 +69,10 @@ The exit code is 1 if a node refused a write, which is reported while the run go
 
 src/view.stet has those rules, src/node.stet a node's writes, and src/gossip.stet how nodes exchange changes. src/cluster.stet has the claims about all of the nodes together. NOTES.md has the choices that the spec left open.
 
-An insert takes constant time. A deletion, or a message that brings news, goes over all of that node's rows again, which takes about 10 ms for 100,000. A million rows on three nodes take about 7 s and 2 GB. Nothing is saved between runs.
+A write, or a message that brings news, costs in proportion to the rows that it concerns, however large the tables are. But it's slow to use one name, or to delete and restore one row, many thousands of times, since each earlier time is looked at again. A million rows on three nodes take about 10 s and 2.5 GB. Nothing is saved between runs.
 
 ## What's proved
-A proof covers the calls that return, so none of these says that the command can't panic or run out of memory.
+A proof covers the calls that return, so none of these says that the command can't panic, hang or run out of memory.
 
 Of every node, after any inserts, deletions and merges:
 - No visible row points to a row that's missing, deleted without being restored, or hidden.
@@ -92,8 +92,9 @@ Of a script's insert:
 - Each reference is read with the policy that's declared for its column, and the new row's links get those same columns and policies.
 
 ## What's only tested
-Random runs on three to nine nodes are compared with an independent model after each step. Random scripts on one to eight nodes, with mixed policies, are run through the command, and must print exactly what the model says. Those and the examples are all that check:
+Random runs on three to nine nodes are compared with an independent model after each step. Random scripts on one to eight nodes, with mixed policies, are run through the command, and must print exactly what the model says. Those, the examples and the scripts in test/ are all that check:
 - That messages do get sent and delivered, so that a `sync` ends, and which nodes a cut separates. The largest test has forty nodes.
-- That no reason is false or repeated, how a child came to need its parent, and the order of the reasons.
+- That no reason is false or printed twice, how a child came to need its parent, and the order of the reasons.
 - The rest of reading and running a script: that a declaration is read rightly, that no reference is dropped, that a name finds the right row, and that each step does what it says.
 - The printed text. The proofs stop at a node's rows and lists of reasons, and say nothing of what `show` makes of them.
+- That a small step stays quick among 300,000 rows.
