@@ -1,28 +1,31 @@
 # Notes
 
 ## Open questions about the spec
-- **Does a restored parent bring back an ancestor across a `deletion-wins` reference?** We say yes. The spec says that it "brings back the ancestors it needs", and a policy only settles a clash with a *new* child, which the restored parent isn't. If the parent is itself a new child that lost, it can't be restored, and all below it are hidden.
-- **A parent is restored for one new child. Is a second new child, on a `deletion-wins` reference, shown?** We say no. It lost its own clash, so it goes the way of the parent's other deleted children.
-- **Does a restored parent outlive the child that it came back for?** We say no. Nobody took its deletion back, so it goes again once no visible row points to it.
-- **Two nodes insert the same name in one table. Is that one row or two?** We say two, since they may be different customers, and merging them would lose one or give it the other's orders.
-- **Two nodes that haven't synced each show a different row called `ann`, with the same values. Does `show` print them apart?** We say no. It groups nodes by their text, so they're under one heading until they meet, and then both rows appear. The alternative is to group only nodes that have the same changes, which would often print the same tables twice.
+- **Is an update that sets a reference to the parent that it already had a move?** We say yes, since "setting a column counts even if its value stays the same". So it can clash with a deletion of that parent, and the explanation says "moved".
 
 ## Rules that must always hold
-1. No row that I can see points to a row that I can't.
-2. Nodes that have the same changes show the same rows, in whatever order the changes came.
-3. A clash between a deleted parent and a new child ends as its reference declares.
-4. A deleted row only comes back while a visible row needs it. So a restored parent brings back its ancestors, and its other deleted children stay deleted.
+1. No row that I can see points to a row that I can't, however rows are moved.
+2. Nodes that have the same changes show the same rows with the same values, in whatever order the changes came.
+3. A clash between a deleted parent and a new child ends as its reference declares. A moved row is its new parent's new child.
+4. A deleted row only comes back while a visible row needs it. So a restored parent brings back its ancestors, its other deleted children stay deleted, and an update never undoes its own row's deletion.
 5. A row that nobody deleted never vanishes, unless it or one of its ancestors lost a clash.
 6. Every row that was restored or hidden is explained.
 7. However the network loses, repeats or delays messages, nodes that can reach each other end up with all of each other's changes.
+8. No update vanishes silently: each value is shown, was replaced or deleted by a node that knew of it, or is listed as lost.
+9. My own update shows at once, and alters no other value. No row appears, and only restored rows that are no longer needed go.
 
 ## Other rules
-- A deletion counts as deleting each row that it takes with it, so each of those can have a clash of its own.
-- A child that's added to a restored parent has no clash with the deletions that its node knew of, even on a `deletion-wins` reference. It keeps the parent restored.
-- A hidden row is hidden for good, and restores none of its parents. It's still explained if it was also deleted.
-- A child that has several references to one restored parent is named once in that parent's explanation, or once for each reference if it won a clash on them.
-- A name that's no longer visible can be inserted again. That makes a new row, without the old one's children.
-- Rows can't be updated.
+- A restored parent brings back its ancestors even across a `deletion-wins` reference, since a policy only settles a clash with a *new* child. If the parent is itself a new child that lost, it can't be restored, and all below it are hidden.
+- A new child that lost its clash is hidden even if its parent is restored for another child.
+- A restored parent goes again once no visible row points to it.
+- Two nodes that insert the same name in one table make two rows.
+- `show` groups nodes by their text. So two nodes that each show a different row called `ann`, with the same values, are under one heading until they meet.
+- A deletion counts as deleting each row that it takes with it, so each of those can have a clash of its own, and the updates to them that it knew of aren't lost.
+- A child that's added or moved to a restored parent has no clash with the deletions that its node knew of, even on a `deletion-wins` reference. It keeps the parent restored.
+- A hidden row restores none of its parents, and is still explained if it was also deleted. A node can't update a row that it has hidden, but a move that arrives from elsewhere can free it, and the rows below it.
+- No line of an explanation is printed twice. So a child that has several references to one restored parent is named once for each different reason, and a clash that it won on each reference is a different reason.
+- A name that's no longer visible can be inserted again. That makes a new row, without the old one's children. If the old one comes back, both are shown.
+- A reference that can't be updated can't be blanked either.
 - A name of a node, table, column or row is one word with none of `@ = . :`. A table has to be declared before a reference names it.
 - A text column or an optional reference that an insert leaves out is printed blank.
 - Tables are printed in the order of their declarations, and rows in the byte order of their names. Control characters in a value are printed as U+FFFD.
