@@ -1,6 +1,7 @@
 // The changes that one node has. It takes a change only after all that the change's author had, so
 // a child never arrives before its parent, nor a deletion before the rows that it deletes.
 import ./change { Change, ChangeId, Deletion, Row, Version }
+import ./children { Children, has_child, points_to }
 
 part proofs/history
 
@@ -11,7 +12,7 @@ pub type History {
   pub readonly rows: Map<ChangeId, Row> = Map(),  // These are in the order that they arrived.
   pub readonly deletions: Map<ChangeId, Deletion> = Map(),
   by_name: Map<(Text, Text), List<ChangeId>> = Map(),
-  children: IdsByRow = Map(),    // For each row, the rows that point to it.
+  children: Children = Children.new(),
   tombstones: IdsByRow = Map(),  // For each row, the deletions that list it.
 }
   claim every id, row in @rows { row.stamp.id == id and @version.has(id) }
@@ -44,10 +45,6 @@ pub spec fn holds(history: History, change: Change) -> Bool {
   change_at(history, change.stamp().id) == change
 }
 
-pub spec fn points_to(row: Row, parent: ChangeId) -> Bool {
-  any link in row.content.links { link.parent == parent }
-}
-
 // This also means that rows never point to each other in a circle, even if their tables do.
 pub spec fn parents_come_first(rows: Map<ChangeId, Row>) -> Bool {
   every id, row in rows {
@@ -59,10 +56,11 @@ pub spec fn parents_come_first(rows: Map<ChangeId, Row>) -> Bool {
   }
 }
 
-spec fn lists_the_children(rows: Map<ChangeId, Row>, children: IdsByRow) -> Bool {
+spec fn lists_the_children(rows: Map<ChangeId, Row>, children: Children) -> Bool {
   every parent: ChangeId {
     every id: ChangeId {
-      is_listed(children, parent, id) == (rows.get(id) is some(row) and points_to(row, parent))
+      has_child(children, parent, id)
+        == (rows.get(id) is some(row) and points_to(row.content.links, parent))
     }
   }
 }
@@ -170,12 +168,12 @@ pub fn History.rows_named(self, table: Str, name: Str) -> [ChangeId] {
 }
 
 // Returns every row that points to this one, whether or not it's visible.
-pub fn History.children_of(self, parent: ChangeId) -> [ChangeId] {
+pub fn History.children_of(self, parent: ChangeId) -> List<ChangeId> {
   claim every id: ChangeId {
-    result.has(id) == (@rows.get(id) is some(row) and points_to(row, parent))
+    result.has(id) == (@rows.get(id) is some(row) and points_to(row.content.links, parent))
   }
 
-  @children.get(parent) else []
+  @children.of(parent)
 }
 
 // Returns the deletions that list this row, in the order that they arrived.
@@ -226,7 +224,7 @@ pub fn History.append(edit self, take change: Change) {
   match take change {
     :insert(row) => {
       @by_name.get_or_insert((row.content.table, row.content.name), []).push(id)
-      list_under(edit @children, row.content.links.map(link => link.parent), id)
+      @children.add(id, row.content.links)
       @rows[id] = row
     }
     :delete(deletion) => {

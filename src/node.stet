@@ -1,5 +1,6 @@
 // One writable copy of the tables. It takes writes without asking any other node.
 import ./change { Change, ChangeId, Content, Deletion, NodeId, Row, Stamp }
+import ./children { points_to }
 import ./history {
   History, adds_only, has_change, holds, is_consistent_with, is_in_order_for, keeps_every_change,
   takes_only,
@@ -136,7 +137,7 @@ fn Node.visible_subtree(self, top: ChangeId) -> List<ChangeId> {
       }
     }
 
-    found.extend(@view.visible_children(found.key_at(at)))
+    found.extend(@view.children.of(found.key_at(at)))
     at += 1
   }
 

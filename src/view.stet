@@ -1,15 +1,15 @@
 // Works out which rows are visible, from a node's changes alone. A row that isn't visible is either
 // deleted or *hidden*, which means that it lost a clash, or that one of its ancestors did.
 import ./change { ChangeId, Deletion, Link, Row }
-import ./history { History, keeps_every_change, points_to, touches_only }
+import ./children { Children, has_child, points_to }
+import ./history { History, keeps_every_change, touches_only }
 
 part proofs/view
 
 pub type View {
   pub readonly visible: Set<ChangeId> = Set(),
   pub readonly hidden: Set<ChangeId> = Set(),
-  // For each row, the visible rows that point to it.
-  children: Map<ChangeId, Set<ChangeId>> = Map(),
+  pub readonly children: Children = Children.new(),  // This has just the visible rows.
 }
 
 pub spec fn is_deleted(history: History, id: ChangeId) -> Bool {
@@ -32,7 +32,7 @@ pub spec fn has_parent_in(row: Row, ids: Set<ChangeId>) -> Bool {
 }
 
 pub spec fn has_child_in(history: History, parent: ChangeId, ids: Set<ChangeId>) -> Bool {
-  any id, row in history.rows { ids.has(id) and points_to(row, parent) }
+  any id, row in history.rows { ids.has(id) and points_to(row.content.links, parent) }
 }
 
 // A row is hidden just if it loses a clash or has a hidden parent.
@@ -67,35 +67,19 @@ pub spec fn has_references_intact(history: History, view: View) -> Bool {
   }
 }
 
-spec fn has_child(view: View, parent: ChangeId, child: ChangeId) -> Bool {
-  view.children.get(parent) is some(children) and children.has(child)
-}
-
 // The view's lists of children are right.
 pub spec fn knows_the_children(history: History, view: View) -> Bool {
   every parent: ChangeId {
     every child: ChangeId {
-      has_child(view, parent, child)
+      has_child(view.children, parent, child)
         == (view.visible.has(child)
           and history.rows.get(child) is some(row)
-          and points_to(row, parent))
+          and points_to(row.content.links, parent))
     }
   }
 }
 
 pub fn View.new() -> View { View {} }
-
-pub fn View.visible_children(self, parent: ChangeId) -> List<ChangeId> {
-  claim every child: ChangeId { result.has(child) == has_child(self, parent, child) }
-
-  @children.get(parent)?.keys() else []
-}
-
-fn View.has_visible_child(self, parent: ChangeId) -> Bool {
-  claim result == any child: ChangeId { has_child(self, parent, child) }
-
-  @children.get(parent) is some(children) and not children.is_empty()
-}
 
 pub fn View.show(edit self, row: Row) {
   claim identical(@hidden, old @hidden)
@@ -105,25 +89,14 @@ pub fn View.show(edit self, row: Row) {
 
   claim every parent: ChangeId {
     every child: ChangeId {
-      has_child(self, parent, child)
-        == (has_child(old self, parent, child)
-          or (child == row.stamp.id and points_to(row, parent)))
+      has_child(@children, parent, child)
+        == (has_child(old @children, parent, child)
+          or (child == row.stamp.id and points_to(row.content.links, parent)))
     }
   }
 
   @visible.add(row.stamp.id)
-  for at, link in row.content.links {
-    invariant every parent: ChangeId {
-      every child: ChangeId {
-        has_child(self, parent, child)
-          == (has_child(old self, parent, child)
-            or (child == row.stamp.id
-              and any done in row.content.links[..at] { done.parent == parent }))
-      }
-    }
-
-    @children.get_or_insert(link.parent, Set()).add(row.stamp.id)
-  }
+  @children.add(row.stamp.id, row.content.links)
 }
 
 fn View.stop_showing(edit self, row: Row) {
@@ -134,25 +107,14 @@ fn View.stop_showing(edit self, row: Row) {
 
   claim every parent: ChangeId {
     every child: ChangeId {
-      has_child(self, parent, child)
-        == (has_child(old self, parent, child)
-          and not (child == row.stamp.id and points_to(row, parent)))
+      has_child(@children, parent, child)
+        == (has_child(old @children, parent, child)
+          and not (child == row.stamp.id and points_to(row.content.links, parent)))
     }
   }
 
   @visible.swap_remove(row.stamp.id)
-  for at, link in row.content.links {
-    invariant every parent: ChangeId {
-      every child: ChangeId {
-        has_child(self, parent, child)
-          == (has_child(old self, parent, child)
-            and not (child == row.stamp.id
-              and any done in row.content.links[..at] { done.parent == parent }))
-      }
-    }
-
-    if edit @children.get(link.parent) is some(children) { children.swap_remove(row.stamp.id) }
-  }
+  @children.remove(row.stamp.id, row.content.links)
 }
 
 // Says whether a row that has this link loses to this deletion of its parent.
@@ -175,7 +137,7 @@ pub fn View.update(edit self, history: History, touched: [ChangeId]) {
   claim follows_the_rules(history, self) and knows_the_children(history, self)
   claim has_references_intact(history, self)
 
-  suspects = touched + touched.flat_map(id => copy history.children_of(id))
+  suspects = touched + touched.flat_map(id => history.children_of(id))
   losers = @hide_the_losers(history, suspects)
   @settle(history, touched + losers)
 }
@@ -221,7 +183,7 @@ fn View.settle(edit self, history: History, take pending: List<ChangeId>) {
     invariant knows_the_children(history, self) and settles_all_but(history, self, pending)
     invariant identical(@hidden, old @hidden)
 
-    should_show = not @hidden.has(id) and (not history.has_deleted(id) or @has_visible_child(id))
+    should_show = not @hidden.has(id) and (not history.has_deleted(id) or @children.has_any_of(id))
     if should_show == @visible.has(id) { continue }
     row = history.rows[id]
     if should_show { @show(row) } else { @stop_showing(row) }

@@ -16,7 +16,7 @@ proof fn insert_takes_effect(node: Node, row: Row, after: History, now: View) {
   prove view.hides_the_losers(after, now.hidden)
   prove every id: ChangeId {
     has_child_in(after, id, now.visible)
-      == (has_child_in(node.history, id, node.view.visible) or history.points_to(row, id))
+      == (has_child_in(node.history, id, node.view.visible) or points_to(row.content.links, id))
   }
 }
 

@@ -127,6 +127,9 @@ proof fn has_child_in_both(
   parent: ChangeId,
 ) {
   require a.rows == b.rows
-  require every id, row in a.rows { not points_to(row, parent) or a_ids.has(id) == b_ids.has(id) }
+  require every id, row in a.rows {
+    not points_to(row.content.links, parent) or a_ids.has(id) == b_ids.has(id)
+  }
+
   claim has_child_in(a, parent, a_ids) == has_child_in(b, parent, b_ids)
 }
