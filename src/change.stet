@@ -55,8 +55,13 @@ pub table Policy | word: Str {
 // A row's pointer to a parent, with the policy that's declared for that column.
 pub data Link { column: Text, parent: ChangeId, policy: Policy }
 
+// Tables that lead to each other through references share a rank. Otherwise a table outranks its
+// parent tables.
+pub type Rank = Size
+
 pub data Content {
   table: Text,
+  rank: Rank = 0,
   name: Text,
   links: List<Link> = [],
   values: List<(Text, Text)> = [],  // Each is a column and its text.

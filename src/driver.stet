@@ -56,7 +56,8 @@ fn content_of(schema: Schema, node: Node, row: NewRow) -> Content {
     Link { column: parent.column, parent: find(schema, node, parent.row), policy: parent.policy }
   })
 
-  Content { table: row.table, name: row.name, links, values: row.values }
+  rank = schema.tables[row.table].rank
+  Content { table: row.table, rank, name: row.name, links, values: row.values }
 }
 
 fn find(schema: Schema, node: Node, row: RowName) -> ChangeId {

@@ -1,14 +1,17 @@
 // What a script declares: its nodes, its tables, and the references between them.
+import graph
 import shlex
-import ./change { NodeId, Policy }
+import ./change { NodeId, Policy, Rank }
 
 // Something wrong in a line of the script.
 pub data Mistake { message: Text }
 
 pub data Reference { parent_table: Text, policy: Policy, is_optional: Bool }
 
-// A column that isn't a reference holds text.
-pub data Table { columns: Map<Text, Reference?> = Map() }
+pub data Table {
+  columns: Map<Text, Reference?> = Map(),  // A column that isn't a reference holds text.
+  rank: Rank = 0,
+}
 
 pub type Schema {
   pub readonly nodes: Set<Text> = Set(),  // A node's id is its position.
@@ -80,4 +83,18 @@ fn Schema.add_column(edit self, table: Str, column: Str, take reference: Referen
   }
 
   @tables[table].columns[column] = reference
+}
+
+// Call this once all of the references have been declared.
+pub fn Schema.rank_tables(edit self) {
+  var references = List<(Text, Text)>()
+  for name, table in @tables {
+    for _, reference in table.columns {
+      if reference is some(to) { references.push((name, to.parent_table)) }
+    }
+  }
+
+  for rank, names in graph.strongly_connected_components(@tables.keys(), references) {
+    for name in names { @tables[name].rank = rank }
+  }
 }

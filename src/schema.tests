@@ -47,3 +47,20 @@ test "a name is one word in any language" {
   check_name(each("ann", "o-1", "42", "東京"))
   expect check_name(each("", "a b", "a@b", "a=b", "a.b", "a:", "a\tb")) fails Mistake { .. }
 }
+
+test "a table outranks its parent table, unless that leads back to it" {
+  var schema = shop()
+  schema.declare_table(words("regions"))
+  schema.declare_table(words("lines"))
+  schema.declare_reference(words("customers.region -> regions child-wins"))
+  schema.declare_reference(words("orders.customer -> customers child-wins"))
+  schema.declare_reference(words("orders.replaces -> orders child-wins optional"))
+  schema.declare_reference(words("lines.order -> orders child-wins"))
+  names = words("regions customers orders lines")
+  schema.rank_tables()
+  expect names.map(name => schema.table(name).rank) == [0, 1, 2, 3]
+
+  schema.declare_reference(words("customers.favorite -> lines child-wins optional"))
+  schema.rank_tables()
+  expect names.map(name => schema.table(name).rank) == [0, 1, 1, 1]
+}

@@ -68,7 +68,10 @@ fn Script.add_line(edit self, line: Str, line_number: Int) {
     "nodes" => @schema.declare_nodes(words[1..])
     "table" => @schema.declare_table(words[1..])
     "reference" => @schema.declare_reference(words[1..])
-    else => @steps.push(Step { line_number, action: parse_action(@schema, words) })
+    else => {
+      if @steps.is_empty() { @schema.rank_tables() }
+      @steps.push(Step { line_number, action: parse_action(@schema, words) })
+    }
   }
 }
 
