@@ -72,6 +72,24 @@ pub data Row { stamp: Stamp, content: Content }
 // `rows` has the target, and every row below it that was visible to the node that deleted it.
 pub data Deletion { stamp: Stamp, target: ChangeId, rows: List<ChangeId> }
 
+// What a row has in one column.
+pub type Value = blank | text(Text) | link(Link)
+
+// What one update put in one column. An inserted value counts as revision 0.
+pub data Assignment { update: ChangeId, column: Text, revision: Size, value: Value }
+  where if value is :link(link) { link.column == column } else { true }
+
+// The highest revision wins, and a tie goes to the node that was declared first.
+pub fn Assignment.beats(self, other: Assignment) -> Bool {
+  @revision > other.revision or (@revision == other.revision and @update < other.update)
+}
+
+pub data Update { stamp: Stamp, row: ChangeId, assignments: List<Assignment> }
+  where every at, assignment in assignments {
+    assignment.update == stamp.id
+      and every i in 0..at { assignments[i].column != assignment.column }
+  }
+
 pub type Change = insert(Row) | delete(Deletion)
 
 pub fn Change.stamp(self) -> read Stamp {
