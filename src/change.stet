@@ -52,8 +52,8 @@ pub table Policy | word: Str {
   child_wins     | "child-wins"
 }
 
-// A row's pointer to a parent, with the policy that's declared for that column.
-pub data Link { column: Text, parent: ChangeId, policy: Policy }
+// A row's pointer to a parent, with the policy and the position that are declared for that column.
+pub data Link { column: Text, parent: ChangeId, policy: Policy, position: Size = 0 }
 
 // Tables that lead to each other through references share a rank. Otherwise a table outranks its
 // parent tables.
@@ -75,6 +75,12 @@ pub data Deletion { stamp: Stamp, target: ChangeId, rows: List<ChangeId> }
 // What a row has in one column.
 pub type Value = blank | text(Text) | link(Link)
 
+pub fn Content.value(self, column: Str) -> Value {
+  if @links.first_where(link => link.column == column) is some(link) { return :link(link) }
+  if @values.first_where(value => value.0 == column) is some((_, text)) { return :text(text) }
+  :blank
+}
+
 // What one update put in one column. An inserted value counts as revision 0.
 pub data Assignment { update: ChangeId, column: Text, revision: Size, value: Value }
   where if value is :link(link) { link.column == column } else { true }
@@ -90,11 +96,12 @@ pub data Update { stamp: Stamp, row: ChangeId, assignments: List<Assignment> }
       and every i in 0..at { assignments[i].column != assignment.column }
   }
 
-pub type Change = insert(Row) | delete(Deletion)
+pub type Change = insert(Row) | delete(Deletion) | update(Update)
 
 pub fn Change.stamp(self) -> read Stamp {
   match self {
     :insert(row) => row.stamp
     :delete(deletion) => deletion.stamp
+    :update(update) => update.stamp
   }
 }

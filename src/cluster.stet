@@ -1,8 +1,8 @@
 // Runs several nodes on the simulated network.
 import ./change { Change, ChangeId, Content, NodeId }
-import ./gossip { Message, agree, is_causal, is_sound }
+import ./gossip { Message, is_causal, is_sound }
 import ./history {
-  History, adds_only, builds_on, change_at, depth, has_change, holds, is_in_order_for,
+  History, adds_only, agree, builds_on, change_at, depth, has_change, holds, is_in_order_for,
   keeps_every_change, names_row, takes_only,
 }
 import ./network { Envelope, Faults, Network }

@@ -4,7 +4,7 @@
 // had then.
 import ./change { Change, ChangeId, NodeId, Version }
 import ./history {
-  History, builds_on, change_at, depth, has_change, has_id, holds, is_consistent_with,
+  History, agree, builds_on, change_at, depth, has_change, has_id, holds, is_consistent_with,
   is_in_order_for, is_sorted_by_depth, keeps_every_change, lists_the_rest, names_row, takes_only,
 }
 import ./network { Envelope }
@@ -13,13 +13,6 @@ import ./node { Node }
 part proofs/gossip
 
 pub type Message = have(Version) | changes(List<Change>)
-
-// No id stands for one change here and another there.
-pub spec fn agree(a: History, b: History) -> Bool {
-  every id: ChangeId {
-    if has_change(a, id) and has_change(b, id) { change_at(a, id) == change_at(b, id) }
-  }
-}
 
 // The history has all that its changes build on, and each is deeper than those.
 pub spec fn is_causal(history: History) -> Bool {

@@ -1,7 +1,8 @@
 // The changes that one node has. It takes a change only after all that the change's author had, so
-// a child never arrives before its parent, nor a deletion before the rows that it deletes.
-import ./change { Change, ChangeId, Deletion, Row, Version }
+// a child never arrives before its parent, nor a deletion or an update before its rows.
+import ./change { Change, ChangeId, Deletion, Link, Row, Stamp, Update, Value, Version }
 import ./children { Children, has_child, points_to }
+import ./updates { Updates, is_winning_link }
 
 part proofs/history
 
@@ -11,33 +12,42 @@ pub type History {
   pub readonly version: Version = Version {},
   pub readonly rows: Map<ChangeId, Row> = Map(),  // These are in the order that they arrived.
   pub readonly deletions: Map<ChangeId, Deletion> = Map(),
+  pub readonly updates: Updates = Updates.new(),
+  updated_links: Map<ChangeId, List<Link>> = Map(),  // The links that each updated row has now.
   by_name: Map<(Text, Text), List<ChangeId>> = Map(),
   children: Children = Children.new(),
   tombstones: IdsByRow = Map(),  // For each row, the deletions that list it.
 }
   claim every id, row in @rows { row.stamp.id == id and @version.has(id) }
   claim every id, deletion in @deletions { deletion.stamp.id == id and @version.has(id) }
+  claim every _, row in @rows { insert_fits(@rows, row) }
+  claim every _, update in @updates.by_id { update_fits(@rows, update) }
   claim every _, deletion in @deletions {
     every id in deletion.rows { @rows.has(id) }
   }
   claim parents_come_first(@rows)
-  claim lists_the_children(@rows, @children)
+  claim every id, _ in @updated_links { @rows.has(id) }
+  claim has_the_winning_links(self)
+  claim lists_the_children(self)
   claim lists_the_deletions(@deletions, @tombstones)
 
   // The version counts just the changes that are here, and no id is used twice.
   claim every id: ChangeId { has_change(self, id) == (id.number > 0 and @version.has(id)) }
   claim every id, _ in @rows { not @deletions.has(id) }
+  claim every id, _ in @updates.by_id { not @rows.has(id) and not @deletions.has(id) }
 
   // A change's author had fewer changes than any history that has it.
   claim every _, row in @rows { row.stamp.seen.counts.sum() < @version.counts.sum() }
   claim every _, deletion in @deletions { deletion.stamp.seen.counts.sum() < @version.counts.sum() }
+  claim every _, update in @updates.by_id { update.stamp.seen.counts.sum() < @version.counts.sum() }
 
 pub spec fn has_change(history: History, id: ChangeId) -> Bool {
-  history.rows.has(id) or history.deletions.has(id)
+  history.rows.has(id) or history.deletions.has(id) or history.updates.by_id.has(id)
 }
 
 pub spec fn change_at(history: History, id: ChangeId) -> Change? {
   if history.rows.get(id) is some(row) { return :insert(row) }
+  if history.updates.by_id.get(id) is some(update) { return :update(update) }
   :delete(try history.deletions.get(id))
 }
 
@@ -45,7 +55,32 @@ pub spec fn holds(history: History, change: Change) -> Bool {
   change_at(history, change.stamp().id) == change
 }
 
-// This also means that rows never point to each other in a circle, even if their tables do.
+// An inserted row's parents are here, and none outranks it.
+pub spec fn insert_fits(rows: Map<ChangeId, Row>, row: Row) -> Bool {
+  every link in row.content.links {
+    rows.get(link.parent) is some(parent) and parent.content.rank <= row.content.rank
+  }
+}
+
+// An updated row and its new parents are here, and it outranks them.
+pub spec fn update_fits(rows: Map<ChangeId, Row>, update: Update) -> Bool {
+  rows.get(update.row) is some(row) and every assignment in update.assignments {
+    if assignment.value is :link(link) {
+      rows.get(link.parent) is some(parent) and parent.content.rank < row.content.rank
+    }
+  }
+}
+
+pub spec fn fits(rows: Map<ChangeId, Row>, change: Change) -> Bool {
+  match change {
+    :insert(row) => insert_fits(rows, row)
+    :delete(deletion) => every id in deletion.rows { rows.has(id) }
+    :update(update) => update_fits(rows, update)
+  }
+}
+
+// This is about the parents that rows were inserted with. Together with the ranks, it means that
+// rows never point to each other in a circle, even if their tables do.
 pub spec fn parents_come_first(rows: Map<ChangeId, Row>) -> Bool {
   every id, row in rows {
     every link in row.content.links {
@@ -56,11 +91,18 @@ pub spec fn parents_come_first(rows: Map<ChangeId, Row>) -> Bool {
   }
 }
 
-spec fn lists_the_children(rows: Map<ChangeId, Row>, children: Children) -> Bool {
+spec fn has_the_winning_links(history: History) -> Bool {
+  every id, row in history.rows {
+    every link: Link {
+      history.links(id).has(link) == is_winning_link(history.updates, row, link)
+    }
+  }
+}
+
+spec fn lists_the_children(history: History) -> Bool {
   every parent: ChangeId {
     every id: ChangeId {
-      has_child(children, parent, id)
-        == (rows.get(id) is some(row) and points_to(row.content.links, parent))
+      has_child(history.children, parent, id) == points_to(history.links(id), parent)
     }
   }
 }
@@ -81,7 +123,8 @@ spec fn is_listed(lists: IdsByRow, key: ChangeId, id: ChangeId) -> Bool {
 // No change has been lost or altered.
 pub spec fn keeps_every_change(before: History, after: History) -> Bool {
   (every id, row in before.rows { after.rows.get(id) == row })
-    and every id, deletion in before.deletions { after.deletions.get(id) == deletion }
+    and (every id, deletion in before.deletions { after.deletions.get(id) == deletion })
+    and every id, update in before.updates.by_id { after.updates.by_id.get(id) == update }
 }
 
 // The list has each row that's been inserted or deleted since `before`.
@@ -97,17 +140,17 @@ pub spec fn can_take(history: History, change: Change) -> Bool {
   stamp = change.stamp()
   stamp.id.number == history.version.count(stamp.id.node) + 1
     and (every node, count in stamp.seen.counts { count <= history.version.count(node) })
-    and match change {
-      :insert(row) => every link in row.content.links { history.rows.has(link.parent) }
-      :delete(deletion) => every id in deletion.rows { history.rows.has(id) }
-    }
+    and fits(history.rows, change)
 }
 
-// The change points to this row, or deletes it.
+// The change points to this row, deletes it or updates it.
 pub spec fn names_row(change: Change, id: ChangeId) -> Bool {
   match change {
     :insert(row) => any link in row.content.links { link.parent == id }
     :delete(deletion) => deletion.rows.has(id)
+    :update(update) => update.row == id or any assignment in update.assignments {
+      assignment.value is :link(link) and link.parent == id
+    }
   }
 }
 
@@ -127,17 +170,17 @@ pub spec fn is_in_order_for(history: History, changes: [Change]) -> Bool {
   }
 }
 
-// Among the history and the list, no id stands for two different changes, or for both a deletion
-// and a row that's named.
+// No id stands for one change here and another there.
+pub spec fn agree(a: History, b: History) -> Bool {
+  every id: ChangeId {
+    if has_change(a, id) and has_change(b, id) { change_at(a, id) == change_at(b, id) }
+  }
+}
+
+// The changes could all have come from one history that agrees with this one.
 pub spec fn is_consistent_with(history: History, changes: [Change]) -> Bool {
-  every change in changes {
-    id = change.stamp().id
-    (not has_change(history, id) or holds(history, change))
-      and (every other, _ in history.deletions { not names_row(change, other) })
-      and every other in changes {
-        (other.stamp().id != id or other == change)
-          and (other is :insert(_) or not names_row(change, other.stamp().id))
-      }
+  any source: History {
+    agree(source, history) and every change in changes { holds(source, change) }
   }
 }
 
@@ -154,10 +197,22 @@ pub spec fn adds_only(before: History, change: Change, after: History) -> Bool {
     :insert(row) => after.rows.get(row.stamp.id) == row
       and (every id, _ in after.rows { id == row.stamp.id or before.rows.has(id) })
       and identical(after.deletions, before.deletions)
+      and has_same_updates(before, after)
     :delete(deletion) => after.deletions.get(deletion.stamp.id) == deletion
       and (every id, _ in after.deletions { id == deletion.stamp.id or before.deletions.has(id) })
       and identical(after.rows, before.rows)
+      and has_same_updates(before, after)
+    :update(update) => after.updates.by_id.get(update.stamp.id) == update
+      and (every id, _ in after.updates.by_id {
+        id == update.stamp.id or before.updates.by_id.has(id)
+      })
+      and identical(after.rows, before.rows)
+      and identical(after.deletions, before.deletions)
   }
+}
+
+spec fn has_same_updates(before: History, after: History) -> Bool {
+  identical(after.updates, before.updates) and identical(after.updated_links, before.updated_links)
 }
 
 pub fn History.new() -> History { History {} }
@@ -167,11 +222,27 @@ pub fn History.rows_named(self, table: Str, name: Str) -> [ChangeId] {
   @by_name.get((table, name)) else []
 }
 
+// Returns the winning values of a row's references, in the order of their columns.
+pub fn History.links(self, row: ChangeId) -> [Link] {
+  if @updated_links.get(row) is some(links) { return links }
+  if @rows.get(row) is some(inserted) { inserted.content.links } else { [] }
+}
+
+// Returns the winning value of one column.
+pub fn History.value(self, row: ChangeId, column: Str) -> Value {
+  if @updates.winner(row, column) is some(winner) { return winner.value }
+  @rows[row].content.value(column)
+}
+
+// Returns the stamp of the insert or the update that gave a column its winning value.
+pub fn History.origin(self, row: ChangeId, column: Str) -> read Stamp {
+  if @updates.winner(row, column) is some(winner) { return @updates.by_id[winner.update].stamp }
+  @rows[row].stamp
+}
+
 // Returns every row that points to this one, whether or not it's visible.
 pub fn History.children_of(self, parent: ChangeId) -> List<ChangeId> {
-  claim every id: ChangeId {
-    result.has(id) == (@rows.get(id) is some(row) and points_to(row.content.links, parent))
-  }
+  claim every id: ChangeId { result.has(id) == points_to(@links(id), parent) }
 
   @children.of(parent)
 }
@@ -197,8 +268,14 @@ fn History.is_ready_for(self, change: Change) -> Bool {
 
   stamp = change.stamp()
   has_its_rows = match change {
-    :insert(row) => row.content.links.all(link => @rows.has(link.parent))
+    :insert(row) => row.content.links.all(link => {
+      @rows.get(link.parent) is some(parent) and parent.content.rank <= row.content.rank
+    })
     :delete(deletion) => deletion.rows.all(id => @rows.has(id))
+    :update(update) => @rows.get(update.row) is some(row) and update.assignments.all(assignment => {
+      :link(link) = assignment.value else return true
+      @rows.get(link.parent) is some(parent) and parent.content.rank < row.content.rank
+    })
   }
 
   stamp.id == @version.next_id(stamp.id.node) and @version.has_all(stamp.seen) and has_its_rows
@@ -230,6 +307,14 @@ pub fn History.append(edit self, take change: Change) {
     :delete(deletion) => {
       list_under(edit @tombstones, deletion.rows, id)
       @deletions[id] = deletion
+    }
+    :update(update) => {
+      before = copy @links(update.row)
+      @updates.add(update)
+      after = @updates.links_after(update, before)
+      @children.remove(update.row, before)
+      @children.add(update.row, after)
+      @updated_links[update.row] = after
     }
   }
 }
@@ -315,13 +400,13 @@ pub fn History.rows_touched_after(self, version: Version) -> List<ChangeId> {
     invariant every done in ids[..at] {
       match @deletions.get(done) {
         some(deletion) => every row in deletion.rows { touched.has(row) }
-        none => touched.has(done)
+        none => not @rows.has(done) or touched.has(done)
       }
     }
 
     if @deletions.get(id) is some(deletion) {
       touched.extend(deletion.rows)
-    } else {
+    } else if @rows.has(id) {
       touched.push(id)
     }
   }
@@ -330,7 +415,9 @@ pub fn History.rows_touched_after(self, version: Version) -> List<ChangeId> {
 }
 
 fn History.change(self, id: ChangeId) -> Change {
-  if @rows.get(id) is some(row) { :insert(row) } else { :delete(@deletions[id]) }
+  if @rows.get(id) is some(row) { return :insert(row) }
+  if @updates.by_id.get(id) is some(update) { return :update(update) }
+  :delete(@deletions[id])
 }
 
 // Returns what someone at this version lacks, in an order in which they can add it all.

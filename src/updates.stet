@@ -1,5 +1,5 @@
 // The updates that one node has, and which of them wins each column of each row.
-import ./change { Assignment, ChangeId, Update }
+import ./change { Assignment, ChangeId, Link, Row, Update }
 
 pub type Updates { pub readonly by_id: Map<ChangeId, Update> = Map(), winners: Winners = Map() }
   claim every id, update in @by_id { update.stamp.id == id }
@@ -22,6 +22,13 @@ pub spec fn was_made(by_id: Map<ChangeId, Update>, row: ChangeId, assignment: As
 
 spec fn has_weighed(winners: Winners, row: ChangeId, assignment: Assignment) -> Bool {
   winners.get((row, assignment.column)) is some(winner) and not assignment.beats(winner)
+}
+
+pub spec fn is_winning_link(updates: Updates, row: Row, link: Link) -> Bool {
+  match updates.winner(row.stamp.id, link.column) {
+    some(winner) => winner.value == :link(link)
+    none => row.content.links.has(link)
+  }
 }
 
 pub fn Updates.new() -> Updates { Updates {} }
@@ -49,6 +56,20 @@ fn weigh(edit winners: Winners, row: ChangeId, assignments: [Assignment]) {
 
     winners[(row, assignment.column)] = assignment
   }
+}
+
+// Given the links that a row had before this update was added, returns those that it has now.
+pub fn Updates.links_after(self, update: Update, before: [Link]) -> List<Link> {
+  won = update.assignments.filter(
+    assignment => @winner(update.row, assignment.column) == assignment
+  )
+  var links = before.filter(link => not won.any(assignment => assignment.column == link.column))
+  for assignment in won {
+    if assignment.value is :link(link) { links.push(link) }
+  }
+
+  links.sort_by(link => link.position)
+  links
 }
 
 // A column that's been updated has a winner. No other value has a higher revision, or has the same
