@@ -105,3 +105,7 @@ pub fn Change.stamp(self) -> read Stamp {
     :update(update) => update.stamp
   }
 }
+
+pub fn Change.updated_row(self) -> ChangeId? {
+  if self is :update(update) { update.row } else { none }
+}

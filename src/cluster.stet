@@ -1,12 +1,12 @@
 // Runs several nodes on the simulated network.
-import ./change { Change, ChangeId, Content, NodeId }
+import ./change { Change, ChangeId, Content, NodeId, Value }
 import ./gossip { Message, is_causal, is_sound }
 import ./history {
   History, adds_only, agree, builds_on, change_at, depth, has_change, holds, is_in_order_for,
   keeps_every_change, names_row, takes_only,
 }
 import ./network { Envelope, Faults, Network }
-import ./node { Node, is_next_stamp }
+import ./node { Node, is_next_stamp, shows_the_parents }
 import ./view { have_same_changes }
 
 part proofs/cluster
@@ -65,6 +65,22 @@ pub fn Cluster.delete(edit self, node: NodeId, target: ChangeId) {
   spec id = @nodes[node].history.version.next_id(node)
   @nodes[node].delete(target)
   proof write_is_consistent(old @nodes, node, :delete(@nodes[node].history.deletions[id]), @nodes)
+  proof stay_genuine(old @nodes, @nodes, @network.in_flight)
+}
+
+pub fn Cluster.update(edit self, node: NodeId, row: ChangeId, values: Map<Text, Value>) {
+  proved require node < @nodes.size
+    and @nodes[node].shows(row)
+    and shows_the_parents(@nodes[node], values)
+
+  spec id = @nodes[node].history.version.next_id(node)
+  @nodes[node].update(row, values)
+  proof write_is_consistent(
+    old @nodes,
+    node,
+    :update(@nodes[node].history.updates.by_id[id]),
+    @nodes,
+  )
   proof stay_genuine(old @nodes, @nodes, @network.in_flight)
 }
 

@@ -58,7 +58,8 @@ spec fn tells_all_of_hidden(node: Node, row: Row, reasons: [Reason]) -> Bool {
 spec fn tells_all_of_link(node: Node, row: Row, link: Link, reasons: [Reason]) -> Bool {
   (not node.view.hidden.has(link.parent) or reasons.has(:parent_hidden(link)))
     and every id, deletion in node.history.deletions {
-      if deletion.rows.has(link.parent) and view.loses_to(row, link, deletion) {
+      if deletion.rows.has(link.parent)
+          and view.loses_to(node.history, row.stamp.id, link, deletion) {
         reasons.has(:lost_clash(link, id))
       }
     }
@@ -163,11 +164,13 @@ fn why_lost_through(node: Node, row: Row, link: Link) -> List<Reason> {
   ids = node.history.deletions_of(link.parent).sorted()
   for at, id in ids {
     invariant every done in ids[..at] {
-      not view.loses_to(row, link, node.history.deletions[done])
+      not view.loses_to(node.history, row.stamp.id, link, node.history.deletions[done])
         or reasons.has(:lost_clash(link, done))
     }
 
-    if view.loses_to(row, link, node.history.deletions[id]) { reasons.push(:lost_clash(link, id)) }
+    if view.loses_to(node.history, row.stamp.id, link, node.history.deletions[id]) {
+      reasons.push(:lost_clash(link, id))
+    }
   }
 
   if node.view.hidden.has(link.parent) { reasons.push(:parent_hidden(link)) }

@@ -1,5 +1,7 @@
 // One writable copy of the tables. It takes writes without asking any other node.
-import ./change { Change, ChangeId, Content, Deletion, NodeId, Row, Stamp }
+import ./change {
+  Assignment, Change, ChangeId, Content, Deletion, NodeId, Rank, Row, Stamp, Update, Value,
+}
 import ./children { points_to }
 import ./history {
   History, adds_only, has_change, holds, is_consistent_with, is_in_order_for, keeps_every_change,
@@ -52,12 +54,15 @@ pub spec fn is_next_stamp(node: Node, stamp: Stamp) -> Bool {
     }
 }
 
+pub fn Node.rank(self, row: ChangeId) -> Rank { @history.rows[row].content.rank }
+
 fn Node.next_stamp(self) -> Stamp {
   Stamp { id: @history.version.next_id(@id), seen: @history.version }
 }
 
 pub fn Node.insert(edit self, take content: Content) -> ChangeId {
   proved require every link in content.links { @shows(link.parent) }
+  require every link in content.links { @rank(link.parent) <= content.rank }
 
   // The row is new and is visible at once, and no other row comes or goes.
   claim not (old self).history.rows.has(result)
@@ -74,7 +79,7 @@ pub fn Node.insert(edit self, take content: Content) -> ChangeId {
   @history.append(:insert(Row { stamp, content }))
 
   // The row knows of every deletion here, and its parents are visible, so no other row changes.
-  @view.show(@history.rows[id])
+  @view.show(id, @history.links(id))
   proof insert_takes_effect(old self, @history.rows[id], @history, @view)
   id
 }
@@ -96,17 +101,17 @@ pub fn Node.delete(edit self, target: ChangeId) {
   claim every id in @view.visible { (old self).shows(id) }
 
   // Any other row only goes if it has lost a parent, or had been restored.
-  claim every id, row in @history.rows {
+  claim every id, _ in @history.rows {
     if (old self).shows(id) and not @shows(id) {
       id == target
         or is_deleted(old @history, id)
-        or any link in row.content.links { not @shows(link.parent) }
+        or any link in @history.links(id) { not @shows(link.parent) }
     }
   }
 
   deletion = Deletion { stamp: @next_stamp(), target, rows: @visible_subtree(target) }
   @history.append(:delete(deletion))
-  proof view.stays_right_elsewhere(old @history, @view, @history, deletion.rows)
+  proof view.stays_right_elsewhere(old @history, @view, @history, deletion.rows, [])
   @view.update(@history, deletion.rows)
   proof deletion_takes_effect(old self, deletion, @history, @view)
 }
@@ -114,9 +119,9 @@ pub fn Node.delete(edit self, target: ChangeId) {
 // All of `ids` are visible, and a visible row is among them just if it's the top or has a parent
 // among them.
 spec fn is_subtree(node: Node, top: ChangeId, ids: [ChangeId]) -> Bool {
-  (every id in ids { node.shows(id) }) and every id, row in node.history.rows {
+  (every id in ids { node.shows(id) }) and every id, _ in node.history.rows {
     if node.shows(id) {
-      ids.has(id) == (id == top or any link in row.content.links { ids.has(link.parent) })
+      ids.has(id) == (id == top or any link in node.history.links(id) { ids.has(link.parent) })
     }
   }
 }
@@ -128,11 +133,11 @@ fn Node.visible_subtree(self, top: ChangeId) -> List<ChangeId> {
   var found = Set.of([top]), at = 0
   while at < found.size {
     invariant found.has(top) and every id in found {
-      @shows(id) and (id == top or has_parent_in(@history.rows[id], found))
+      @shows(id) and (id == top or has_parent_in(@history, id, found))
     }
 
-    invariant every id, row in @history.rows {
-      every link in row.content.links {
+    invariant every id, _ in @history.rows {
+      every link in @history.links(id) {
         if @shows(id) and found.position(link.parent) is some(i) and i < at { found.has(id) }
       }
     }
@@ -142,6 +147,30 @@ fn Node.visible_subtree(self, top: ChangeId) -> List<ChangeId> {
   }
 
   found.into_list()
+}
+
+// Sets some of a row's columns.
+pub fn Node.update(edit self, row: ChangeId, values: Map<Text, Value>) {
+  proved require @shows(row) and shows_the_parents(self, values)
+  require every _, value in values {
+    if value is :link(link) { @rank(link.parent) < @rank(row) } else { true }
+  }
+
+  stamp = @next_stamp()
+  assignments = values.map((column, value) => {
+    shown_revision = @history.updates.winner(row, column)?.revision else 0
+    Assignment { update: stamp.id, column, revision: shown_revision + 1, value }
+  })
+
+  unsettled = @view.set_aside(@history, [row])
+  @history.append(:update(Update { stamp, row, assignments }))
+  @view.update(@history, [], unsettled)
+}
+
+pub spec fn shows_the_parents(node: Node, values: Map<Text, Value>) -> Bool {
+  every _, value in values {
+    if value is :link(link) { node.shows(link.parent) }
+  }
 }
 
 // Takes in other nodes' changes, and passes over any that it has or isn't ready for.
@@ -154,6 +183,8 @@ pub fn Node.merge(edit self, take changes: List<Change>) {
     every change in old changes { holds(@history, change) }
   }
 
+  updated = changes.filter_map(change => change.updated_row()).filter(id => @history.rows.has(id))
+  unsettled = @view.set_aside(@history, updated)
   before = copy @history.version
   for at, change in take changes {
     invariant keeps_every_change(old @history, @history)
@@ -170,6 +201,6 @@ pub fn Node.merge(edit self, take changes: List<Change>) {
   }
 
   touched = @history.rows_touched_after(before)
-  proof view.stays_right_elsewhere(old @history, @view, @history, touched)
-  @view.update(@history, touched)
+  proof view.stays_right_elsewhere(old @history, @view, @history, touched, unsettled)
+  @view.update(@history, touched, unsettled)
 }

@@ -1,6 +1,6 @@
 // Works out which rows are visible, from a node's changes alone. A row that isn't visible is either
 // deleted or *hidden*, which means that it lost a clash, or that one of its ancestors did.
-import ./change { ChangeId, Deletion, Link, Row }
+import ./change { ChangeId, Deletion, Link }
 import ./children { Children, has_child, points_to }
 import ./history { History, keeps_every_change, touches_only }
 
@@ -16,29 +16,31 @@ pub spec fn is_deleted(history: History, id: ChangeId) -> Bool {
   any _, deletion in history.deletions { deletion.rows.has(id) }
 }
 
-// The row has a parent that was deleted, neither side knew of the other, and the deletion wins.
-pub spec fn loses_a_clash(history: History, row: Row) -> Bool {
-  any link in row.content.links {
+// The row has a parent that was deleted, neither that deletion nor the change that set the
+// reference knew of the other, and the deletion wins.
+pub spec fn loses_a_clash(history: History, row: ChangeId) -> Bool {
+  history.rows.has(row) and any link in history.links(row) {
+    origin = history.origin(row, link.column)
     link.policy == :deletion_wins and any _, deletion in history.deletions {
       deletion.rows.has(link.parent)
-        and not deletion.stamp.seen.has(row.stamp.id)
-        and not row.stamp.seen.has(deletion.stamp.id)
+        and not deletion.stamp.seen.has(origin.id)
+        and not origin.seen.has(deletion.stamp.id)
     }
   }
 }
 
-pub spec fn has_parent_in(row: Row, ids: Set<ChangeId>) -> Bool {
-  any link in row.content.links { ids.has(link.parent) }
+pub spec fn has_parent_in(history: History, row: ChangeId, ids: Set<ChangeId>) -> Bool {
+  any link in history.links(row) { ids.has(link.parent) }
 }
 
 pub spec fn has_child_in(history: History, parent: ChangeId, ids: Set<ChangeId>) -> Bool {
-  any id, row in history.rows { ids.has(id) and points_to(row.content.links, parent) }
+  any id, _ in history.rows { ids.has(id) and points_to(history.links(id), parent) }
 }
 
 // A row is hidden just if it loses a clash or has a hidden parent.
 pub spec fn hides_the_losers(history: History, hidden: Set<ChangeId>) -> Bool {
-  (every id in hidden { history.rows.has(id) }) and every id, row in history.rows {
-    hidden.has(id) == (loses_a_clash(history, row) or has_parent_in(row, hidden))
+  (every id in hidden { history.rows.has(id) }) and every id, _ in history.rows {
+    hidden.has(id) == (loses_a_clash(history, id) or has_parent_in(history, id, hidden))
   }
 }
 
@@ -58,11 +60,9 @@ pub spec fn follows_the_rules(history: History, view: View) -> Bool {
 
 // No visible row points to a missing one.
 pub spec fn has_references_intact(history: History, view: View) -> Bool {
-  every id, row in history.rows {
-    if view.visible.has(id) {
-      every link in row.content.links {
-        history.rows.has(link.parent) and view.visible.has(link.parent)
-      }
+  every id in view.visible {
+    every link in history.links(id) {
+      history.rows.has(link.parent) and view.visible.has(link.parent)
     }
   }
 }
@@ -72,77 +72,84 @@ pub spec fn knows_the_children(history: History, view: View) -> Bool {
   every parent: ChangeId {
     every child: ChangeId {
       has_child(view.children, parent, child)
-        == (view.visible.has(child)
-          and history.rows.get(child) is some(row)
-          and points_to(row.content.links, parent))
+        == (view.visible.has(child) and points_to(history.links(child), parent))
     }
   }
 }
 
 pub fn View.new() -> View { View {} }
 
-pub fn View.show(edit self, row: Row) {
+pub fn View.show(edit self, row: ChangeId, links: [Link]) {
   claim identical(@hidden, old @hidden)
-  claim every id: ChangeId {
-    @visible.has(id) == (id == row.stamp.id or (old @visible).has(id))
-  }
-
+  claim every id: ChangeId { @visible.has(id) == (id == row or (old @visible).has(id)) }
   claim every parent: ChangeId {
     every child: ChangeId {
       has_child(@children, parent, child)
-        == (has_child(old @children, parent, child)
-          or (child == row.stamp.id and points_to(row.content.links, parent)))
+        == (has_child(old @children, parent, child) or (child == row and points_to(links, parent)))
     }
   }
 
-  @visible.add(row.stamp.id)
-  @children.add(row.stamp.id, row.content.links)
+  @visible.add(row)
+  @children.add(row, links)
 }
 
-fn View.stop_showing(edit self, row: Row) {
+fn View.stop_showing(edit self, row: ChangeId, links: [Link]) {
   claim identical(@hidden, old @hidden)
-  claim every id: ChangeId {
-    @visible.has(id) == (id != row.stamp.id and (old @visible).has(id))
-  }
-
+  claim every id: ChangeId { @visible.has(id) == (id != row and (old @visible).has(id)) }
   claim every parent: ChangeId {
     every child: ChangeId {
       has_child(@children, parent, child)
         == (has_child(old @children, parent, child)
-          and not (child == row.stamp.id and points_to(row.content.links, parent)))
+          and not (child == row and points_to(links, parent)))
     }
   }
 
-  @visible.swap_remove(row.stamp.id)
-  @children.remove(row.stamp.id, row.content.links)
+  @visible.swap_remove(row)
+  @children.remove(row, links)
 }
 
 // Says whether a row that has this link loses to this deletion of its parent.
-pub fn loses_to(row: Row, link: Link, deletion: Deletion) -> Bool {
-  link.policy == :deletion_wins and row.stamp.is_concurrent_with(deletion.stamp)
+pub fn loses_to(history: History, row: ChangeId, link: Link, deletion: Deletion) -> Bool {
+  link.policy == :deletion_wins
+    and history.origin(row, link.column).is_concurrent_with(deletion.stamp)
 }
 
-fn is_beaten(history: History, row: Row) -> Bool {
+fn is_beaten(history: History, row: ChangeId) -> Bool {
   claim result == loses_a_clash(history, row)
 
-  row.content.links.any(link => {
-    history.deletions_of(link.parent).any(id => loses_to(row, link, history.deletions[id]))
+  history.links(row).any(link => {
+    history.deletions_of(link.parent).any(id => loses_to(history, row, link, history.deletions[id]))
   })
 }
 
-// Brings the view up to date, given the rows that have been inserted or deleted since it was right.
-// It starts from those, and only follows references for as long as rows change.
-pub fn View.update(edit self, history: History, touched: [ChangeId]) {
-  proved require is_right_apart_from(history, self, touched)
+// Takes out rows that are about to be updated, while the history still has the parents that they
+// may leave. Returns the rows for `update` to look at again.
+pub fn View.set_aside(edit self, history: History, rows: [ChangeId]) -> List<ChangeId> {
+  var parents = List<ChangeId>()
+  for id in rows {
+    links = history.links(id)
+    @stop_showing(id, links)
+    parents.append(links.map(link => link.parent))
+  }
+
+  // The last are settled first, so a restored parent that's still needed doesn't go and come back.
+  parents + rows
+}
+
+// Brings the view up to date. `touched` has the rows that have been inserted or deleted since it
+// was right, and `unsettled` is from `set_aside`. It starts from those, and only follows references
+// for as long as rows change.
+pub fn View.update(edit self, history: History, touched: [ChangeId], unsettled: [ChangeId] = []) {
+  proved require is_right_apart_from(history, self, touched, unsettled)
   claim follows_the_rules(history, self) and knows_the_children(history, self)
   claim has_references_intact(history, self)
 
-  suspects = touched + touched.flat_map(id => history.children_of(id))
-  losers = @hide_the_losers(history, suspects)
-  @settle(history, touched + losers)
+  suspects = touched + touched.flat_map(id => history.children_of(id)) + unsettled
+  hidden_or_freed = @hide_the_losers(history, suspects)
+  @settle(history, touched + hidden_or_freed + unsettled)
 }
 
-// Follows chains down from the pending rows, and returns those that it hid.
+// Follows chains down from the pending rows, and returns those that it hid or freed.
 fn View.hide_the_losers(
   edit self,
   history: History,
@@ -151,25 +158,23 @@ fn View.hide_the_losers(
   proved require hides_all_but(history, @hidden, pending)
   claim hides_the_losers(history, @hidden)
   claim identical(@visible, old @visible) and identical(@children, old @children)
-  claim every id: ChangeId { @hidden.has(id) == ((old @hidden).has(id) or result.has(id)) }
+  claim every id: ChangeId { @hidden.has(id) == (old @hidden).has(id) or result.has(id) }
 
-  var losers = List<ChangeId>()
+  var changed = List<ChangeId>()
   while pending.pop() is some(id) {
     invariant hides_all_but(history, @hidden, pending)
     invariant every other: ChangeId {
-      @hidden.has(other) == ((old @hidden).has(other) or losers.has(other))
+      @hidden.has(other) == (old @hidden).has(other) or changed.has(other)
     }
 
-    if @hidden.has(id) { continue }
-    row = history.rows[id]
-    if is_beaten(history, row) or row.content.links.any(link => @hidden.has(link.parent)) {
-      @hidden.add(id)
-      losers.push(id)
-      pending.extend(history.children_of(id))
-    }
+    loses = is_beaten(history, id) or history.links(id).any(link => @hidden.has(link.parent))
+    if loses == @hidden.has(id) { continue }
+    if loses { @hidden.add(id) } else { @hidden.swap_remove(id) }
+    changed.push(id)
+    pending.extend(history.children_of(id))
   }
 
-  losers
+  changed
 }
 
 // Follows chains up from the pending rows, since one that comes or goes may do the same to a
@@ -183,17 +188,19 @@ fn View.settle(edit self, history: History, take pending: List<ChangeId>) {
     invariant knows_the_children(history, self) and settles_all_but(history, self, pending)
     invariant identical(@hidden, old @hidden)
 
-    should_show = not @hidden.has(id) and (not history.has_deleted(id) or @children.has_any_of(id))
+    should_show = history.rows.has(id)
+      and not @hidden.has(id)
+      and (not history.has_deleted(id) or @children.has_any_of(id))
     if should_show == @visible.has(id) { continue }
-    row = history.rows[id]
-    if should_show { @show(row) } else { @stop_showing(row) }
-    pending.append(row.content.links.map(link => link.parent))
+    links = history.links(id)
+    if should_show { @show(id, links) } else { @stop_showing(id, links) }
+    pending.append(links.map(link => link.parent))
   }
 }
 
 // The Maps' `==` ignores the order in which the changes arrived.
 pub spec fn have_same_changes(a: History, b: History) -> Bool {
-  a.rows == b.rows and a.deletions == b.deletions
+  a.rows == b.rows and a.deletions == b.deletions and a.updates.by_id == b.updates.by_id
 }
 
 // The rules allow only one view of a set of changes.

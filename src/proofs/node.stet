@@ -12,7 +12,7 @@ proof fn insert_takes_effect(node: Node, row: Row, after: History, now: View) {
 
   claim follows_the_rules(after, now) and has_references_intact(after, now)
 
-  prove not loses_a_clash(after, row) and not is_deleted(after, row.stamp.id)
+  prove not loses_a_clash(after, row.stamp.id) and not is_deleted(after, row.stamp.id)
   prove view.hides_the_losers(after, now.hidden)
   prove every id: ChangeId {
     has_child_in(after, id, now.visible)

@@ -1,20 +1,13 @@
 // Why an update only has to start from the touched rows, and the inductions behind view's lemmas.
 part of view
 
-spec fn should_hide(history: History, hidden: Set<ChangeId>, row: Row) -> Bool {
-  loses_a_clash(history, row) or has_parent_in(row, hidden)
-}
-
-spec fn hides_only_losers(history: History, hidden: Set<ChangeId>) -> Bool {
-  every id in hidden {
-    history.rows.get(id) is some(row) and should_hide(history, hidden, row)
-  }
+spec fn is_judged(history: History, hidden: Set<ChangeId>, id: ChangeId) -> Bool {
+  hidden.has(id) == (loses_a_clash(history, id) or has_parent_in(history, id, hidden))
 }
 
 spec fn hides_all_but(history: History, hidden: Set<ChangeId>, pending: [ChangeId]) -> Bool {
-  hides_only_losers(history, hidden) and every id, row in history.rows {
-    if should_hide(history, hidden, row) { hidden.has(id) or pending.has(id) }
-  }
+  (every id in hidden { history.rows.has(id) })
+    and every id, _ in history.rows { pending.has(id) or is_judged(history, hidden, id) }
 }
 
 spec fn is_settled(history: History, view: View, id: ChangeId) -> Bool {
@@ -28,18 +21,23 @@ spec fn settles_all_but(history: History, view: View, pending: [ChangeId]) -> Bo
     and every id, _ in history.rows { pending.has(id) or is_settled(history, view, id) }
 }
 
-// Only a touched row may be wrongly visible or not, and only it or its child may be yet to be
-// hidden.
-pub spec fn is_right_apart_from(history: History, view: View, touched: [ChangeId]) -> Bool {
+// Only a listed row may be wrongly visible or not, and only it or a touched row's child may be
+// wrongly hidden or not.
+pub spec fn is_right_apart_from(
+  history: History,
+  view: View,
+  touched: [ChangeId],
+  unsettled: [ChangeId],
+) -> Bool {
   knows_the_children(history, view)
-    and settles_all_but(history, view, touched)
-    and hides_only_losers(history, view.hidden)
-    and every id, row in history.rows {
-      if should_hide(history, view.hidden, row) {
-        view.hidden.has(id)
-          or touched.has(id)
-          or any link in row.content.links { touched.has(link.parent) }
-      }
+    and (every id in view.visible { history.rows.has(id) })
+    and (every id in view.hidden { history.rows.has(id) })
+    and every id, _ in history.rows {
+      touched.has(id)
+        or unsettled.has(id)
+        or (is_settled(history, view, id)
+          and (is_judged(history, view.hidden, id)
+            or any link in history.links(id) { touched.has(link.parent) }))
     }
 }
 
@@ -48,28 +46,18 @@ pub proof fn stays_right_elsewhere(
   view: View,
   after: History,
   touched: [ChangeId],
+  unsettled: [ChangeId],
 ) {
-  require follows_the_rules(before, view), knows_the_children(before, view)
+  require hides_the_losers(before, view.hidden), knows_the_children(before, view)
+  require settles_all_but(before, view, unsettled)
   require keeps_every_change(before, after), touches_only(before, after, touched)
-  claim is_right_apart_from(after, view, touched)
-
-  prove every id in view.visible {
-    after.rows.get(id) == before.rows.get(id) and before.rows.has(id)
-  }
-
-  prove knows_the_children(after, view)
-  prove every id, _ in after.rows { touched.has(id) or is_settled(after, view, id) } by {
-    prove has_child_in(after, id, view.visible) == has_child_in(before, id, view.visible)
-    prove touched.has(id) or is_deleted(after, id) == is_deleted(before, id)
-  }
-
-  prove every _, row in before.rows { not loses_a_clash(before, row) or loses_a_clash(after, row) }
-  prove hides_only_losers(after, view.hidden)
-  prove every _, row in before.rows {
-    if loses_a_clash(after, row) {
-      loses_a_clash(before, row) or any link in row.content.links { touched.has(link.parent) }
+  require every id, update in after.updates.by_id {
+    if not before.updates.by_id.has(id) and before.rows.has(update.row) {
+      unsettled.has(update.row) and not view.visible.has(update.row)
     }
   }
+
+  claim is_right_apart_from(after, view, touched, unsettled)
 }
 
 // By induction from parents to children.
@@ -91,8 +79,8 @@ pub proof fn hidden_agree_before(
     hidden_agree_before(a, a_hidden, b, b_hidden, end - 1)
     row = a.rows.value_at(end - 1)
     prove b.rows.get(row.stamp.id) == row
-    prove loses_a_clash(a, row) == loses_a_clash(b, row)
-    prove has_parent_in(row, a_hidden) == has_parent_in(row, b_hidden)
+    prove loses_a_clash(a, row.stamp.id) == loses_a_clash(b, row.stamp.id)
+    prove has_parent_in(a, row.stamp.id, a_hidden) == has_parent_in(b, row.stamp.id, b_hidden)
   }
 }
 
