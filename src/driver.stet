@@ -1,11 +1,11 @@
 // Carries out a script's steps on a cluster.
-import ./change { ChangeId, Content, Link, NodeId }
+import ./change { ChangeId, Content, Link, NodeId, Value }
 import ./cluster { Cluster }
 import ./network { Faults }
-import ./node { Node }
+import ./node { Node, shows_the_parents }
 import ./report
 import ./schema { Schema }
-import ./script { NewRow, RowName, Step }
+import ./script { NewRow, Parent, RowName, RowUpdate, Step }
 
 // A write that doesn't fit what its node shows at that moment. It changes nothing.
 pub data Refusal { node: NodeId, reason: Text }
@@ -26,6 +26,11 @@ pub fn Driver.perform(edit self, step: Step) -> Text? {
     :delete(node, row) => {
       target = find(@schema, @cluster.nodes[node], row)
       @cluster.delete(node, target)
+    }
+    :update(node, update) => {
+      row = find(@schema, @cluster.nodes[node], update.row)
+      values = values_of(@schema, @cluster.nodes[node], update)
+      @cluster.update(node, row, values)
     }
     :cut(nodes) => @cluster.cut(nodes)
     :heal => @cluster.heal()
@@ -52,12 +57,34 @@ fn content_of(schema: Schema, node: Node, row: NewRow) -> Content {
     fail Refusal { node: node.id, reason: "it already shows {row.table} {row.name}" }
   }
 
-  links = row.parents.map(parent => {
-    Link { column: parent.column, parent: find(schema, node, parent.row), policy: parent.policy }
-  })
-
+  links = row.parents.map(parent => link_to(schema, node, row.table, parent))
   rank = schema.tables[row.table].rank
   Content { table: row.table, rank, name: row.name, links, values: row.values }
+}
+
+fn values_of(schema: Schema, node: Node, update: RowUpdate) -> Map<Text, Value> {
+  claim if succeeds { shows_the_parents(node, result) }
+
+  var values = Map<Text, Value>()
+  for (column, text) in update.values {
+    values[column] = if text.is_empty() { :blank } else { :text(text) }
+  }
+
+  for parent in update.parents {
+    values[parent.column] = :link(link_to(schema, node, update.row.table, parent))
+  }
+
+  values
+}
+
+fn link_to(schema: Schema, node: Node, table: Str, parent: Parent) -> Link {
+  position = schema.tables[table].columns.position(parent.column) else panic("a column is declared")
+  Link {
+    column: parent.column,
+    parent: find(schema, node, parent.row),
+    policy: parent.policy,
+    position,
+  }
 }
 
 fn find(schema: Schema, node: Node, row: RowName) -> ChangeId {

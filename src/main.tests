@@ -279,3 +279,112 @@ test "a damaged script is run or refused, and never crashes the command" (
     expect outcome.exit_code <= 2 and (outcome.exit_code == 0) == outcome.stderr.is_empty()
   })
 }
+
+// This has nine lines, and only paris has its rows.
+const customers = """
+  nodes paris tokyo
+  table customers city phone
+  table orders item
+  table notes text
+  reference orders.customer -> customers child-wins
+  reference notes.customer -> customers deletion-wins optional
+  paris: insert customers ann city=Nice
+  paris: insert customers bob city=Arles
+  paris: insert orders o1 customer=ann item=lamp
+  """
+
+test "an order is moved off a duplicate customer, and keeps its lines" with scenarios {
+  input = """
+    nodes paris tokyo
+    table customers city
+    table orders item
+    table lines
+    reference orders.customer -> customers child-wins
+    reference lines.order -> orders deletion-wins
+    paris: insert customers ann city=Nice
+    tokyo: insert customers ann city=Nizza
+    tokyo: insert orders o1 customer=ann item=lamp
+    tokyo: insert lines l1 order=o1
+    sync
+    paris: update orders o1 customer=ann@paris.1
+    paris: delete customers ann@tokyo.1
+    sync
+    show
+    """
+
+  stdout = """
+    == Line 15: paris, tokyo ==
+
+    customers    city
+    ---------    ----
+    ann@paris.1  Nice
+
+    orders  item  customer
+    ------  ----  --------
+    o1      lamp  ann@paris.1
+
+    lines  order
+    -----  -----
+    l1     o1
+
+    """
+
+  with_tool(() => expect run_command("", input: input) == CommandResult { stdout })
+}
+
+test "blanking a required reference is a bad script" with scenarios {
+  input = """
+    {customers}
+    show
+    paris: update orders o1 customer=
+    """
+
+  stderr = """
+    intact: line 11: a row of orders needs customer=ROW
+
+    """
+
+  with_tool(() => expect run_command("", input: input) == CommandResult { exit_code: 2, stderr })
+}
+
+test "updating a reference that leads back to its table is a bad script" with scenarios {
+  input = """
+    nodes paris
+    table teams
+    table staff
+    reference staff.team -> teams child-wins
+    reference teams.lead -> staff child-wins optional
+    paris: insert teams red
+    paris: insert staff eve team=red
+    show
+    paris: update teams red lead=eve
+    """
+
+  stderr = """
+    intact: line 9: teams.lead can't be updated, since it leads back to teams
+
+    """
+
+  with_tool(() => expect run_command("", input: input) == CommandResult { exit_code: 2, stderr })
+}
+
+test "an update is refused if its row or a new parent is ambiguous" with scenarios {
+  with_tool(() => {
+    outcome = run_shop([
+      "paris: insert orders o1 customer=ann",
+      "tokyo: insert orders o1 customer=ann",
+      "paris: insert customers bob",
+      "tokyo: insert customers bob",
+      "sync",
+      "paris: update orders o1 customer=bob@paris.3",
+      "paris: update orders o1@paris.2 customer=bob",
+    ])
+
+    expect outcome.exit_code == 1 and outcome.stdout.ends_with("o1@paris.2  ann\no1@tokyo.1  ann\n")
+    expect outcome.stderr == """
+      intact: line 12: paris refused, since orders o1 could be o1@paris.2 or o1@tokyo.1
+      intact: line 13: paris refused, since customers bob could be bob@paris.3 or bob@tokyo.2
+
+      """
+  })
+}

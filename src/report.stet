@@ -1,7 +1,7 @@
 // Puts one node's tables and explanations into words. The text doesn't say which node it's from, so
 // nodes that have the same changes give the same text.
 import unicode
-import ./change { ChangeId, Content, Link }
+import ./change { ChangeId, Content, Link, Value }
 import ./explain { Explanations, Need, Reason }
 import ./history { History }
 import ./node { Node }
@@ -62,7 +62,7 @@ fn Report.table(self, table: Str, ids: [ChangeId], explanations: Explanations) -
     heading.map(title => "-".repeat(unicode.display_width(title))),
   ]
   for id in ids {
-    var cells = [@label(id)] + columns.map(column => @cell(@content(id), column))
+    var cells = [@label(id)] + columns.map(column => @cell(@history.value(id, column)))
     if explanations.restored.has(id) { cells.push("(restored)") }
     lines.push(cells)
   }
@@ -70,12 +70,12 @@ fn Report.table(self, table: Str, ids: [ChangeId], explanations: Explanations) -
   unicode.format_table(lines, []) + if ids.is_empty() { "(no rows)\n" } else { "" }
 }
 
-fn Report.cell(self, content: Content, column: Str) -> Text {
-  if content.links.first_where(link => link.column == column) is some(link) {
-    return @label(link.parent)
+fn Report.cell(self, take value: Value) -> Text {
+  match take value {
+    :blank => ""
+    :text(text) => text
+    :link(link) => @label(link.parent)
   }
-
-  if content.values.first_where(value => value.0 == column) is some((_, text)) { text } else { "" }
 }
 
 fn Report.explanations(self, fate: Str, reasons: Map<ChangeId, List<Reason>>) -> List<Text> {

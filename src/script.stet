@@ -15,9 +15,13 @@ pub data NewRow {
   values: List<(Text, Text)> = [],
 }
 
+// A column that's blanked is among `values`, with an empty text, even if it's a reference.
+pub data RowUpdate { row: RowName, parents: List<Parent> = [], values: List<(Text, Text)> = [] }
+
 pub type Action =
   | insert(NodeId, NewRow)
   | delete(NodeId, RowName)
+  | update(NodeId, RowUpdate)
   | cut(List<NodeId>)
   | heal
   | tick(Size)
@@ -95,7 +99,7 @@ fn parse_action(schema: Schema, words: [Text]) -> Action {
     ["show", ..] => :show(parse_nodes(schema, words[1..]))
     ["stats"] => :stats
     else => fail Mistake {
-      message: "expected NODE: insert, NODE: delete, cut NODE..., heal, tick [ROUNDS], sync, show [NODE...] or stats",
+      message: "expected NODE: insert, NODE: delete, NODE: update, cut NODE..., heal, tick [ROUNDS], sync, show [NODE...] or stats",
     }
   }
 }
@@ -110,8 +114,10 @@ fn parse_write(schema: Schema, node: NodeId, words: [Text]) -> Action {
   match words {
     ["insert", table, name, ..] => :insert(node, parse_new_row(schema, table, name, words[3..]))
     ["delete", table, name] => :delete(node, parse_row_name(schema, table, name))
+    ["update", table, name, _, ..] => :update(node, parse_update(schema, table, name, words[3..]))
     else => fail Mistake {
-      message: "expected: NODE: insert TABLE ROW [COLUMN=VALUE...], or NODE: delete TABLE ROW",
+      message: "expected: NODE: insert TABLE ROW [COLUMN=VALUE...], or NODE: delete TABLE ROW, "
+        + "or NODE: update TABLE ROW COLUMN=VALUE...",
     }
   }
 }
@@ -132,17 +138,7 @@ fn parse_new_row(schema: Schema, table: Str, name: Str, assignments: [Text]) -> 
 
   columns = schema.table(table).columns
   check_name(name)
-  var given = Map<Text, Text>()
-  for assignment in assignments {
-    (column, some(value)) = assignment.cut('=')
-      else fail Mistake { message: "expected COLUMN=VALUE, but got {shlex.quote(assignment)}" }
-    if not columns.has(column) {
-      fail Mistake { message: "{table} has no column called {column}" }
-    }
-
-    if given.put(column, value) is not none { fail Mistake { message: "{column} is given twice" } }
-  }
-
+  given = parse_assignments(schema, table, assignments)
   var row = NewRow { table, name }
   for column, reference in columns {
     match (reference, given.get(column)) {
@@ -159,6 +155,54 @@ fn parse_new_row(schema: Schema, table: Str, name: Str, assignments: [Text]) -> 
   }
 
   row
+}
+
+fn parse_update(schema: Schema, table: Str, name: Str, assignments: [Text]) -> RowUpdate {
+  claim if succeeds {
+    result.row.table == table
+      and (every parent in result.parents { is_as_declared(schema, table, parent) })
+  }
+
+  declared = schema.table(table)
+  var update = RowUpdate { row: parse_row_name(schema, table, name) }
+  for column, value in parse_assignments(schema, table, assignments) {
+    to = declared.columns[column] else {
+      update.values.push((column, value))
+      continue
+    }
+
+    // Otherwise two nodes could each move a row below the other's.
+    if schema.table(to.parent_table).rank >= declared.rank {
+      fail Mistake { message: "{table}.{column} can't be updated, since it leads back to {table}" }
+    }
+
+    if not value.is_empty() {
+      parent = parse_row_name(schema, to.parent_table, value)
+      update.parents.push(Parent { column, row: parent, policy: to.policy })
+    } else if to.is_optional {
+      update.values.push((column, ""))
+    } else {
+      fail Mistake { message: "a row of {table} needs {column}=ROW" }
+    }
+  }
+
+  update
+}
+
+fn parse_assignments(schema: Schema, table: Str, assignments: [Text]) -> Map<Text, Text> {
+  columns = schema.table(table).columns
+  var given = Map<Text, Text>()
+  for assignment in assignments {
+    (column, some(value)) = assignment.cut('=')
+      else fail Mistake { message: "expected COLUMN=VALUE, but got {shlex.quote(assignment)}" }
+    if not columns.has(column) {
+      fail Mistake { message: "{table} has no column called {column}" }
+    }
+
+    if given.put(column, value) is not none { fail Mistake { message: "{column} is given twice" } }
+  }
+
+  given
 }
 
 fn parse_row_name(schema: Schema, table: Str, word: Str) -> RowName {

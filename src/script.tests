@@ -68,3 +68,28 @@ test "a script that shows nothing shows every node at its end" {
   expect parse("nodes a b\nsync").steps.map(step => step.action) == [:sync, :show([0, 1])]
   expect parse("nodes a b\nshow b\nsync").steps.map(step => step.action) == [:show([1]), :sync]
 }
+
+test "an update sets texts and parents, and blanks texts and optional references" {
+  steps = parse("""
+    {declarations}
+    reference orders.agent -> customers deletion-wins optional
+    tokyo: update orders o1@paris.2 item= customer=bob agent=
+    """).steps
+  bob = RowName { table: "customers", name: "bob" }
+  expect steps[0].action == :update(1, RowUpdate {
+    row: RowName { table: "orders", name: "o1", id: ChangeId { node: 0, number: 2 } },
+    parents: [Parent { column: "customer", row: bob, policy: :child_wins }],
+    values: [("item", ""), ("agent", "")],
+  })
+}
+
+test "a mistake in an update is named" {
+  expect mistake_in("paris: update orders o1").ends_with("NODE: update TABLE ROW COLUMN=VALUE...")
+  expect mistake_in("paris: update people ann city=a") == "there's no table called people"
+  expect mistake_in("paris: update customers ann age=3") == "customers has no column called age"
+  expect mistake_in("paris: update customers ann city= city=") == "city is given twice"
+  expect mistake_in("paris: update customers ann city") == "expected COLUMN=VALUE, but got city"
+  expect mistake_in("paris: update orders o1 customer=") == "a row of orders needs customer=ROW"
+  expect mistake_in("paris: update orders o1 item=a replaces={each("o2", "")}")
+    == "orders.replaces can't be updated, since it leads back to orders"
+}
