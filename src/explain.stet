@@ -1,6 +1,6 @@
 // Finds why each row was restored or hidden. The reasons and their order depend only on which
 // changes a node has, and not on the order in which they came.
-import ./change { ChangeId, Link, Row }
+import ./change { ChangeId, Link }
 import ./history { History }
 import ./node { Node }
 import ./view { is_deleted }
@@ -10,6 +10,7 @@ part proofs/explain
 // How a visible child comes to point to a deleted parent.
 pub type Need =
   | won_clash      // Its node didn't know of a deletion, and the child wins.
+  | freed          // The node that deleted the parent had the child hidden.
   | added_later    // Its node knew of the deletions, but showed the parent as restored.
   | also_restored  // It was deleted too.
 
@@ -50,16 +51,15 @@ spec fn names_needs_of(restored: ReasonsByRow, child: ChangeId, links: [Link]) -
 }
 
 // The reasons name each clash that the row lost, each hidden parent and each of its own deletions.
-spec fn tells_all_of_hidden(node: Node, row: Row, reasons: [Reason]) -> Bool {
-  names_its_deletions(node.history, row.stamp.id, reasons)
-    and every link in row.content.links { tells_all_of_link(node, row, link, reasons) }
+spec fn tells_all_of_hidden(node: Node, row: ChangeId, reasons: [Reason]) -> Bool {
+  names_its_deletions(node.history, row, reasons)
+    and every link in node.history.links(row) { tells_all_of_link(node, row, link, reasons) }
 }
 
-spec fn tells_all_of_link(node: Node, row: Row, link: Link, reasons: [Reason]) -> Bool {
+spec fn tells_all_of_link(node: Node, row: ChangeId, link: Link, reasons: [Reason]) -> Bool {
   (not node.view.hidden.has(link.parent) or reasons.has(:parent_hidden(link)))
     and every id, deletion in node.history.deletions {
-      if deletion.rows.has(link.parent)
-          and view.loses_to(node.history, row.stamp.id, link, deletion) {
+      if deletion.rows.has(link.parent) and view.loses_to(node.history, row, link, deletion) {
         reasons.has(:lost_clash(link, id))
       }
     }
@@ -69,13 +69,11 @@ pub fn explain(node: Node) -> Explanations {
   // Just the restored and the hidden rows are explained, and no reason is left out.
   claim lists_the_restored(node, result.restored)
   claim every id in node.view.visible {
-    names_needs_of(result.restored, id, node.history.rows[id].content.links)
+    names_needs_of(result.restored, id, node.history.links(id))
   }
 
   claim every id: ChangeId { result.hidden.has(id) == node.view.hidden.has(id) }
-  claim every id, reasons in result.hidden {
-    tells_all_of_hidden(node, node.history.rows[id], reasons)
-  }
+  claim every id, reasons in result.hidden { tells_all_of_hidden(node, id, reasons) }
 
   var restored = find_restored(node), hidden = ReasonsByRow()
   ids = (node.view.visible.keys() + node.view.hidden.keys()).sorted()
@@ -83,21 +81,19 @@ pub fn explain(node: Node) -> Explanations {
   for at, id in ids {
     invariant lists_the_restored(node, restored)
     invariant every other, reasons in hidden {
-      node.view.hidden.has(other) and tells_all_of_hidden(node, node.history.rows[other], reasons)
+      node.view.hidden.has(other) and tells_all_of_hidden(node, other, reasons)
     }
 
     invariant every i in 0..at { not node.view.hidden.has(ids[i]) or hidden.has(ids[i]) }
     invariant every i in 0..at {
-      not node.shows(ids[i])
-        or names_needs_of(restored, ids[i], node.history.rows[ids[i]].content.links)
+      not node.shows(ids[i]) or names_needs_of(restored, ids[i], node.history.links(ids[i]))
     }
 
-    row = node.history.rows[id]
     if node.view.hidden.has(id) {
-      hidden[id] = why_hidden(node, row)
+      hidden[id] = why_hidden(node, id)
     } else {
       spec before = restored
-      add_needs(edit restored, node.history, row)
+      add_needs(edit restored, node.history, id)
       proof nothing_is_forgotten(node, before, restored)
     }
   }
@@ -130,45 +126,47 @@ fn why_deleted(history: History, row: ChangeId) -> List<Reason> {
 }
 
 // Tells each of the child's restored parents that it's needed.
-fn add_needs(edit restored: ReasonsByRow, history: History, child: Row) {
+fn add_needs(edit restored: ReasonsByRow, history: History, child: ChangeId) {
   claim keeps_reasons(old restored, restored)
-  claim names_needs_of(restored, child.stamp.id, child.content.links)
+  claim names_needs_of(restored, child, history.links(child))
 
-  for at, link in child.content.links {
+  for at, link in history.links(child) {
     invariant keeps_reasons(old restored, restored)
-    invariant names_needs_of(restored, child.stamp.id, child.content.links[..at])
+    invariant names_needs_of(restored, child, history.links(child)[..at])
 
     if edit restored.get(link.parent) is some(reasons) {
-      reasons.push(:needed(child.stamp.id, link, need_of(history, child, link)))
+      reasons.push(:needed(child, link, need_of(history, child, link)))
     }
   }
 }
 
-fn why_hidden(node: Node, row: Row) -> List<Reason> {
+fn why_hidden(node: Node, row: ChangeId) -> List<Reason> {
   claim tells_all_of_hidden(node, row, result)
 
   var reasons = List<Reason>()
-  for at, link in row.content.links {
-    invariant every done in row.content.links[..at] { tells_all_of_link(node, row, done, reasons) }
+  for at, link in node.history.links(row) {
+    invariant every done in node.history.links(row)[..at] {
+      tells_all_of_link(node, row, done, reasons)
+    }
 
     reasons.append(why_lost_through(node, row, link))
   }
 
-  reasons + why_deleted(node.history, row.stamp.id)
+  reasons + why_deleted(node.history, row)
 }
 
-fn why_lost_through(node: Node, row: Row, link: Link) -> List<Reason> {
+fn why_lost_through(node: Node, row: ChangeId, link: Link) -> List<Reason> {
   claim tells_all_of_link(node, row, link, result)
 
   var reasons = List<Reason>()
   ids = node.history.deletions_of(link.parent).sorted()
   for at, id in ids {
     invariant every done in ids[..at] {
-      not view.loses_to(node.history, row.stamp.id, link, node.history.deletions[done])
+      not view.loses_to(node.history, row, link, node.history.deletions[done])
         or reasons.has(:lost_clash(link, done))
     }
 
-    if view.loses_to(node.history, row.stamp.id, link, node.history.deletions[id]) {
+    if view.loses_to(node.history, row, link, node.history.deletions[id]) {
       reasons.push(:lost_clash(link, id))
     }
   }
@@ -177,9 +175,12 @@ fn why_lost_through(node: Node, row: Row, link: Link) -> List<Reason> {
   reasons
 }
 
-fn need_of(history: History, child: Row, link: Link) -> Need {
-  if history.has_deleted(child.stamp.id) { return :also_restored }
-  had_clash = history.deletions_of(link.parent)
-    .any(id => child.stamp.is_concurrent_with(history.deletions[id].stamp))
-  if had_clash { :won_clash } else { :added_later }
+fn need_of(history: History, child: ChangeId, link: Link) -> Need {
+  if history.has_deleted(child) { return :also_restored }
+  origin = history.origin(child, link.column)
+  ids = history.deletions_of(link.parent)
+  if ids.any(id => origin.is_concurrent_with(history.deletions[id].stamp)) { return :won_clash }
+
+  // A deletion that knew of the link would have taken the child, if its node had shown it.
+  if ids.any(id => history.deletions[id].stamp.seen.has(origin.id)) { :freed } else { :added_later }
 }

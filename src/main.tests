@@ -388,3 +388,95 @@ test "an update is refused if its row or a new parent is ambiguous" with scenari
       """
   })
 }
+
+test "a freed child restores a parent that was deleted while it was hidden" with scenarios {
+  input = """
+    nodes paris tokyo lima
+    table customers
+    table topics
+    table notes
+    reference notes.customer -> customers deletion-wins
+    reference notes.topic -> topics deletion-wins
+    paris: insert customers ann
+    paris: insert customers bob
+    paris: insert topics billing
+    sync
+    cut paris
+    paris: delete customers ann
+    tokyo: insert notes n1 customer=ann topic=billing
+    sync
+    heal
+    cut lima
+    sync
+    show paris
+    paris: delete topics billing
+    lima: update notes n1 customer=bob
+    heal
+    sync
+    show
+    """
+
+  stdout = """
+    == Line 18: paris ==
+
+    customers
+    ---------
+    bob
+
+    topics
+    ------
+    billing
+
+    notes  customer  topic
+    -----  --------  -----
+    (no rows)
+
+    Hidden notes n1:
+      tokyo added it while paris deleted customers ann (change paris.4), and notes.customer is deletion-wins
+
+    == Line 23: paris, tokyo, lima ==
+
+    customers
+    ---------
+    bob
+
+    topics
+    ------
+    billing  (restored)
+
+    notes  customer  topic
+    -----  --------  -----
+    n1     bob       billing
+
+    Restored topics billing:
+      paris deleted it (change paris.5)
+      notes n1 needs it, since that row is no longer hidden
+
+    """
+
+  with_tool(() => expect run_command("", input: input) == CommandResult { stdout })
+}
+
+test "an explanation names the node that moved a row" with scenarios {
+  with_tool(() => {
+    outcome = run_shop([
+      "paris: insert customers bob",
+      "paris: insert orders o1 customer=ann",
+      "tokyo: insert orders o2 customer=ann",
+      "sync",
+      "paris: delete customers bob",
+      "tokyo: update orders o1 customer=bob",
+      "sync",
+      "paris: update orders o2 customer=bob",
+      "sync",
+    ])
+
+    expect outcome.stdout.ends_with("""
+      Restored customers bob:
+        paris deleted it (change paris.4)
+        orders o1 needs it, since tokyo moved that row meanwhile, and orders.customer is child-wins
+        orders o2 needs it, since paris moved that row after it was restored
+
+      """)
+  })
+}

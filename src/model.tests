@@ -85,6 +85,7 @@ pub fn Model.confirms(self, outcome: Outcome, row: ChangeId, reason: Reason) -> 
         :won_clash => not is_restored
           and parent.child_wins
           and deletions.any(write => @clashes(child, row, write))
+        :freed => not is_restored and deletions.any(write => @writes[write].knew.has(child))
         :added_later => not is_restored and @writes[child].knew.has_all(deletions)
         :also_restored => is_restored
       }

@@ -236,6 +236,7 @@ fn ModelScript.sentence(self, outcome: Outcome, id: ChangeId, reason: Reason) ->
       + "and t{@rows[id].table}.{link.column} is deletion-wins"
     :needed(child, link, need) => "{@full_name(outcome, child)} needs it, since " + match need {
       :also_restored => "that row was restored too"
+      :freed => "that row is no longer hidden"
       :added_later => "n{child.node} added that row after it was restored"
       :won_clash => "n{child.node} added that row meanwhile, and t{@rows[child].table}.{link.column} is child-wins"
     }

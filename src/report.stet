@@ -92,7 +92,7 @@ fn Report.reason(self, id: ChangeId, reason: Reason) -> Text {
     :needed(child, link, need) => "{@row(child)} needs it, {@need(child, link, need)}"
     :lost_clash(link, deletion) => {
       deleted = @deletion(deletion, link.parent, @row(link.parent))
-      "{@author(id)} added it while {deleted}, and {@policy(id, link)}"
+      "{@linking(id, link)} it while {deleted}, and {@policy(id, link)}"
     }
     :parent_hidden(link) => "its {link.column}, {@row(link.parent)}, is hidden"
   }
@@ -100,10 +100,18 @@ fn Report.reason(self, id: ChangeId, reason: Reason) -> Text {
 
 fn Report.need(self, child: ChangeId, link: Link, need: Need) -> Text {
   match need {
-    :won_clash => "since {@author(child)} added that row meanwhile, and {@policy(child, link)}"
-    :added_later => "since {@author(child)} added that row after it was restored"
+    :won_clash => "since {@linking(child, link)} that row meanwhile, and {@policy(child, link)}"
+    :added_later => "since {@linking(child, link)} that row after it was restored"
+    :freed => "since that row is no longer hidden"
     :also_restored => "since that row was restored too"
   }
+}
+
+// Says who gave the row this link, as in "paris added" or "tokyo moved".
+fn Report.linking(self, row: ChangeId, link: Link) -> Text {
+  origin = @history.origin(row, link.column).id
+  verb = if origin == row { "added" } else { "moved" }
+  "{@author(origin)} {verb}"
 }
 
 // Says who deleted the row, which is referred to as `called`.

@@ -11,12 +11,12 @@ spec fn keeps_reasons(before: ReasonsByRow, after: ReasonsByRow) -> Bool {
 proof fn nothing_is_forgotten(node: Node, before: ReasonsByRow, after: ReasonsByRow) {
   require keeps_reasons(before, after), lists_the_restored(node, before)
   claim lists_the_restored(node, after)
-  claim every id, row in node.history.rows {
-    if names_needs_of(before, id, row.content.links) {
-      names_needs_of(after, id, row.content.links)
+  claim every id, _ in node.history.rows {
+    if names_needs_of(before, id, node.history.links(id)) {
+      names_needs_of(after, id, node.history.links(id))
     }
   } by {
-    keeps_needs(before, after, id, row.content.links)
+    keeps_needs(before, after, id, node.history.links(id))
   }
 
   prove every id, reasons in after { names_its_deletions(node.history, id, reasons) } by {
