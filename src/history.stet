@@ -2,6 +2,7 @@
 // a child never arrives before its parent, nor a deletion or an update before its rows.
 import ./change { Change, ChangeId, Deletion, Link, Row, Stamp, Update, Value, Version }
 import ./children { Children, has_child, points_to }
+import ./outstanding { Outstanding }
 import ./updates { Updates, is_winning_link }
 
 part proofs/history
@@ -13,6 +14,7 @@ pub type History {
   pub readonly rows: Map<ChangeId, Row> = Map(),  // These are in the order that they arrived.
   pub readonly deletions: Map<ChangeId, Deletion> = Map(),
   pub readonly updates: Updates = Updates.new(),
+  pub readonly outstanding: Outstanding = Outstanding.new(),
   updated_links: Map<ChangeId, List<Link>> = Map(),  // The links that each updated row has now.
   by_name: Map<(Text, Text), List<ChangeId>> = Map(),
   children: Children = Children.new(),
@@ -306,9 +308,11 @@ pub fn History.append(edit self, take change: Change) {
     }
     :delete(deletion) => {
       list_under(edit @tombstones, deletion.rows, id)
+      @outstanding.add_deletion(deletion)
       @deletions[id] = deletion
     }
     :update(update) => {
+      @outstanding.add_update(update)
       before = copy @links(update.row)
       @updates.add(update)
       after = @updates.links_after(update, before)

@@ -480,3 +480,220 @@ test "an explanation names the node that moved a row" with scenarios {
       """)
   })
 }
+
+test "each column is settled separately, and a lost value is listed until it's replaced"
+    with scenarios {
+  input = """
+    nodes paris tokyo
+    table customers city phone rep
+    paris: insert customers ann city=Nice rep=Lea
+    sync
+    cut tokyo
+    paris: update customers ann city=Lyon phone=111
+    tokyo: update customers ann city="New York" phone=222 rep=
+    tokyo: update customers ann phone=333
+    heal
+    sync
+    show
+    tokyo: update customers ann city=Lyon
+    sync
+    show
+    """
+
+  stdout = """
+    == Line 11: paris, tokyo ==
+
+    customers  city  phone  rep
+    ---------  ----  -----  ---
+    ann        Lyon  333
+
+    Lost updates to customers ann:
+      tokyo set city to "New York" (change tokyo.1), but change paris.2 won
+      paris set phone to "111" (change paris.2), but change tokyo.2 won
+
+    == Line 14: paris, tokyo ==
+
+    customers  city  phone  rep
+    ---------  ----  -----  ---
+    ann        Lyon  333
+
+    Lost updates to customers ann:
+      paris set phone to "111" (change paris.2), but change tokyo.2 won
+
+    """
+
+  with_tool(() => expect run_command("", input: input) == CommandResult { stdout })
+}
+
+test "a moved row clashes as its new parent's new child" with scenarios {
+  input = """
+    {customers}
+    paris: insert notes n1 customer=ann text=call
+    sync
+    cut tokyo
+    paris: delete customers bob
+    tokyo: update orders o1 customer=bob
+    tokyo: update notes n1 customer=bob
+    tokyo: update customers bob phone=555
+    heal
+    sync
+    show
+    paris: update orders o1 customer=ann
+    sync
+    show
+    """
+
+  stdout = """
+    == Line 19: paris, tokyo ==
+
+    customers  city   phone
+    ---------  ----   -----
+    ann        Nice
+    bob        Arles  555    (restored)
+
+    orders  item  customer
+    ------  ----  --------
+    o1      lamp  bob
+
+    notes  text  customer
+    -----  ----  --------
+    (no rows)
+
+    Restored customers bob:
+      paris deleted it (change paris.5)
+      orders o1 needs it, since tokyo moved that row meanwhile, and orders.customer is child-wins
+
+    Hidden notes n1:
+      tokyo moved it while paris deleted customers bob (change paris.5), and notes.customer is deletion-wins
+
+    Lost updates to notes n1:
+      tokyo set customer to "bob" (change tokyo.2), but the row is hidden
+
+    == Line 22: paris, tokyo ==
+
+    customers  city  phone
+    ---------  ----  -----
+    ann        Nice
+
+    orders  item  customer
+    ------  ----  --------
+    o1      lamp  ann
+
+    notes  text  customer
+    -----  ----  --------
+    (no rows)
+
+    Hidden notes n1:
+      tokyo moved it while paris deleted customers bob (change paris.5), and notes.customer is deletion-wins
+
+    Lost updates to customers bob:
+      tokyo set phone to "555" (change tokyo.3), but the row is deleted
+
+    Lost updates to notes n1:
+      tokyo set customer to "bob" (change tokyo.2), but the row is hidden
+
+    """
+
+  with_tool(
+    () => expect run_command("--seed 7 --loss 60 --duplication 40 --delay 40", input: input)
+      == CommandResult { stdout }
+  )
+}
+
+test "a move doesn't undo a deletion, and blanking a reference avoids its clash" with scenarios {
+  input = """
+    {customers}
+    sync
+    cut tokyo
+    paris: delete customers ann
+    tokyo: update orders o1 customer=bob item=desk
+    tokyo: insert notes n1 customer=ann text=call
+    tokyo: update notes n1 customer=
+    heal
+    sync
+    show
+    """
+
+  stdout = """
+    == Line 18: paris, tokyo ==
+
+    customers  city   phone
+    ---------  ----   -----
+    bob        Arles
+
+    orders  item  customer
+    ------  ----  --------
+    (no rows)
+
+    notes  text  customer
+    -----  ----  --------
+    n1     call
+
+    Lost updates to orders o1:
+      tokyo set item to "desk" (change tokyo.1), but the row is deleted
+      tokyo set customer to "bob" (change tokyo.1), but the row is deleted
+
+    """
+
+  with_tool(() => expect run_command("", input: input) == CommandResult { stdout })
+}
+
+test "a refused update changes nothing, and takes no number" with scenarios {
+  input = """
+    {customers}
+    tokyo: update orders o1 item=rug
+    paris: update orders o1 item=desk customer=cy
+    sync
+    show paris
+    paris: update customers ann city=Lyon
+    tokyo: update customers ann city=Osaka
+    sync
+    show
+    """
+
+  stdout = """
+    == Line 13: paris ==
+
+    customers  city   phone
+    ---------  ----   -----
+    ann        Nice
+    bob        Arles
+
+    orders  item  customer
+    ------  ----  --------
+    o1      lamp  ann
+
+    notes  text  customer
+    -----  ----  --------
+    (no rows)
+
+    == Line 17: paris, tokyo ==
+
+    customers  city   phone
+    ---------  ----   -----
+    ann        Lyon
+    bob        Arles
+
+    orders  item  customer
+    ------  ----  --------
+    o1      lamp  ann
+
+    notes  text  customer
+    -----  ----  --------
+    (no rows)
+
+    Lost updates to customers ann:
+      tokyo set city to "Osaka" (change tokyo.1), but change paris.4 won
+
+    """
+
+  stderr = """
+    intact: line 10: tokyo refused, since it doesn't show orders o1
+    intact: line 11: paris refused, since it doesn't show customers cy
+
+    """
+
+  with_tool(
+    () => expect run_command("", input: input) == CommandResult { exit_code: 1, stdout, stderr }
+  )
+}

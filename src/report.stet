@@ -1,9 +1,10 @@
 // Puts one node's tables and explanations into words. The text doesn't say which node it's from, so
 // nodes that have the same changes give the same text.
 import unicode
-import ./change { ChangeId, Content, Link, Value }
+import ./change { Assignment, ChangeId, Content, Link, Value }
 import ./explain { Explanations, Need, Reason }
 import ./history { History }
+import ./lost { find_lost }
 import ./node { Node }
 import ./schema { Schema }
 
@@ -21,6 +22,7 @@ pub fn describe(schema: Schema, node: Node) -> Text {
 
   paragraphs.append(report.explanations("Restored", explanations.restored))
   paragraphs.append(report.explanations("Hidden", explanations.hidden))
+  paragraphs.append(report.lost_updates(node))
   paragraphs.join("\n")
 }
 
@@ -123,4 +125,33 @@ fn Report.deletion(self, id: ChangeId, row: ChangeId, called: Str) -> Text {
 
 fn Report.policy(self, child: ChangeId, link: Link) -> Text {
   "{@content(child).table}.{link.column} is {link.policy.word}"
+}
+
+fn Report.lost_updates(self, node: Node) -> List<Text> {
+  by_row = find_lost(node)
+  @in_order(by_row.keys()).map(id => {
+    columns = @schema.tables[@content(id).table].columns
+    assignments = by_row[id].sorted_by(assignment => {
+      (columns.position(assignment.column) else panic("a column is declared"), assignment.update)
+    })
+
+    lines = assignments.map(
+      assignment => "  {@assignment(assignment)}, but {@why_lost(node, id, assignment.column)}\n"
+    )
+    "Lost updates to {@row(id)}:\n" + lines.join("")
+  })
+}
+
+fn Report.assignment(self, assignment: Assignment) -> Text {
+  // A table of one cell treats unsafe characters just as the other tables do.
+  cell = unicode.format_table([[@cell(assignment.value)]], [])
+  value = cell.trim_suffix("\n")
+  id = assignment.update
+  "{@author(id)} set {assignment.column} to \"{value}\" (change {change_name(@schema, id)})"
+}
+
+fn Report.why_lost(self, node: Node, row: ChangeId, column: Str) -> Text {
+  if node.view.hidden.has(row) { return "the row is hidden" }
+  if not node.shows(row) { return "the row is deleted" }
+  "change {change_name(@schema, @history.origin(row, column).id)} won"
 }

@@ -89,3 +89,17 @@ test "every kind of reason has its words" {
 
     """
 }
+
+test "a lost value is printed as in a table, with nothing escaped" {
+  (given, printed) =
+    each((`say "hi" \ `, `say "hi" \ `), ("a\tb\u{200e}c\u{202e}", "a�bc�"), ("  ", "  "), ("", ""))
+
+  var paris = Node.new(0), tokyo = Node.new(1)
+  ann = paris.add("ann")
+  tokyo.pull(paris)
+  paris.delete(ann)
+  tokyo.update(ann, Map.of_pairs([("city", Value.text(given))]))
+  paris.pull(tokyo)
+  expect describe(family_schema(), paris)
+    .ends_with("\n  tokyo set city to \"{printed}\" (change tokyo.1), but the row is deleted\n")
+}
