@@ -1,6 +1,7 @@
 import random
 import ./explain { Explanations }
-import ./model { Model, Outcome, Parent }
+import ./lost { find_lost }
+import ./model { Cell, Model, Outcome, Parent }
 
 fn Cluster.add(edit self, node: Size) -> ChangeId {
   @insert(node, Content { table: "t", name: "r" })
@@ -89,9 +90,14 @@ type Office = Int where 0 <= it < max_nodes
 // A row is chosen by counting round those that its office can see.
 data Choice { row: u8, child_wins: Bool }
 
+type Position = Int where 0 <= it <= 1
+
+type Edit = note(u8) | move(Position, Choice?)
+
 type Step =
   | insert(Office, Choice?, Choice?)
   | delete(Office, u8)
+  | update(Office, u8, List<Edit>)
   | cut(List<Office>)
   | heal
   | tick
@@ -114,11 +120,13 @@ fn Trial.new(node_count: NodeCount, seed: Int) -> Trial {
 fn Trial.node_of(self, office: Office) -> Size { office % @sides.size }
 
 fn changes_of(node: Node) -> Set<ChangeId> {
-  Set.of(node.history.rows.keys() + node.history.deletions.keys())
+  Set.of(
+    node.history.rows.keys() + node.history.deletions.keys() + node.history.updates.by_id.keys()
+  )
 }
 
-fn choose(node: Node, choice: u8) -> ChangeId? {
-  rows = node.view.visible.keys().sorted()
+fn choose(node: Node, choice: u8, below_rank: Int = Int.max_value()) -> ChangeId? {
+  rows = node.view.visible.keys().filter(id => node.rank(id) < below_rank).sorted()
   if rows.is_empty() { none } else { rows[Int(choice) % rows.size] }
 }
 
@@ -127,13 +135,49 @@ fn Trial.insert(edit self, office: Size, choices: [Choice?]) {
   var parents = List<Parent>()
   for at, maybe_choice in choices {
     if maybe_choice is some(choice) and choose(node, choice.row) is some(id) {
-      parents.push(Parent { column: "parent{at}", id, child_wins: choice.child_wins })
+      parents.push(Parent { column: "parent{at}", id, child_wins: choice.child_wins, position: at })
     }
   }
 
   links = parents.map(parent => parent.link())
   id = @model.insert(office, changes_of(node), parents)
-  expect @cluster.insert(office, Content { table: "t", name: "r", links }) == id
+
+  // Some rows outrank all of their parents, and some don't.
+  rank = (parents.map(parent => node.rank(parent.id)).max() else 0) + id.number % 2
+  expect @cluster.insert(office, Content { table: "t", rank, name: "r", links }) == id
+}
+
+fn value_of(cell: Cell) -> Value {
+  match cell {
+    :blank => :blank
+    :text(text) => :text(text)
+    :parent(parent) => :link(parent.link())
+  }
+}
+
+fn Trial.update(edit self, office: Size, row_choice: u8, edits: [Edit]) {
+  node = @cluster.nodes[office]
+  row = choose(node, row_choice) else return
+  var cells = Map<Text, Cell>()
+  for one in edits {
+    match one {
+      :note(number) => cells["note"] = :text("{number}")
+      :move(position, maybe_choice) => {
+        column = "parent{position}"
+        cells[column] = :blank
+        if maybe_choice is some(choice) and choose(node, choice.row, node.rank(row)) is some(id) {
+          cells[column] = :parent(Parent { column, id, child_wins: choice.child_wins, position })
+        }
+      }
+    }
+  }
+
+  _ = @model.update(office, changes_of(node), row, cells)
+  @cluster.update(
+    office,
+    row,
+    Map.of_pairs(cells.map((column, cell) => (copy column, value_of(cell)))),
+  )
 }
 
 fn Trial.delete(edit self, office: Size, choice: u8) {
@@ -182,6 +226,7 @@ fn Trial.run(edit self, steps: [Step]) {
     match step {
       :insert(office, first, second) => @insert(@node_of(office), [first, second])
       :delete(office, choice) => @delete(@node_of(office), choice)
+      :update(office, choice, edits) => @update(@node_of(office), choice, edits)
       :cut(offices) => @cut(offices.map(office => @node_of(office)))
       :heal => @heal()
       :tick => @tick()
@@ -203,6 +248,21 @@ fn Trial.check(self) {
     outcome = @model.outcome(changes_of(node))
     expect node.view.visible == outcome.visible and node.view.hidden == outcome.hidden
     @check_explanations(explain.explain(node), outcome)
+    @check_updates(node, outcome)
+  }
+}
+
+fn Trial.check_updates(self, node: Node, outcome: Outcome) {
+  by_row = find_lost(node)
+  for row, parents in outcome.parents {
+    expect node.history.links(row) == parents.map(parent => parent.link())
+    note = @model.updated_cell(outcome.known, row, "note") else :blank
+    expect node.history.value(row, "note") == value_of(note)
+
+    listed = (by_row.get(row) else []).map(lost => (lost.update, copy lost.column, copy lost.value))
+    losses = @model.losses(outcome, row)
+    expect listed.size == losses.size
+    expect losses.all(loss => listed.has((loss.write, loss.column, value_of(loss.cell))))
   }
 }
 
@@ -267,4 +327,30 @@ test "every node matches the model through long runs with many clashes" {
   }
 
   expect restored > runs and hidden > runs
+}
+
+fn random_update(edit rng: random.Rng) -> Step {
+  edits: List<Edit> = List.filled_by(1 + rng.below(2), _ => {
+    if rng.chance(0.3) { return :note(u8(rng.below(3))) }
+    :move(Position(rng.below(2)), random_choice(edit rng))
+  })
+
+  :update(Office(rng.below(max_nodes)), u8(rng.below(256)), edits)
+}
+
+test "every node matches the model through long runs with many updates" {
+  (node_count, runs) = each((3, 60), (4, 20), (9, 10))
+  var rows_with_losses = 0
+  for seed in 0..runs {
+    var rng = random.new(seed), trial = Trial.new(NodeCount(node_count), seed)
+    trial.run(List.filled_by(120, _ => if rng.chance(0.4) {
+      random_update(edit rng)
+    } else {
+      random_step(edit rng)
+    }))
+
+    rows_with_losses += find_lost(trial.cluster.nodes[0]).size
+  }
+
+  expect rows_with_losses > runs
 }

@@ -9,7 +9,17 @@ import ./model { Model, Outcome, Parent }
 const table_count = 3
 
 // Table 0 is called t0, and so on. Each has a text column called note, and then its references.
-data Reference { column: Text, parent_table: Int, child_wins: Bool, is_optional: Bool }
+data Reference {
+  column: Text,
+  parent_table: Int,
+  child_wins: Bool,
+  is_optional: Bool,
+  position: Size,
+}
+
+fn Reference.to(self, id: ChangeId) -> Parent {
+  Parent { column: @column, id, child_wins: @child_wins, position: @position }
+}
 
 data Inserted { table: Int, name: Text, note: Text, parents: List<Parent> }
 
@@ -55,13 +65,20 @@ fn ModelScript.declare(edit self) {
   for table in 0..table_count { @lines.push("table t{table} note") }
   for table in 0..table_count {
     @references.push([])
-    for column in ["a", "b", "c"].first_items(table + @rng.below(2)) {
+    for at, column in ["a", "b", "c"].first_items(table + @rng.below(2)) {
       parent_table = @rng.below(table_count)
       child_wins = @rng.chance(0.6)
 
       // A circle of required references would leave no way to insert the first row.
       is_optional = parent_table >= table or @rng.chance(0.3)
-      @references[table].push(Reference { column, parent_table, child_wins, is_optional })
+      @references[table].push(Reference {
+        column,
+        parent_table,
+        child_wins,
+        is_optional,
+        position: at + 1,
+      })
+
       policy = policy_word(child_wins) + if is_optional { " optional" } else { "" }
       @lines.push("reference t{table}.{column} -> t{parent_table} {policy}")
     }
@@ -98,7 +115,7 @@ fn ModelScript.insert(edit self, node: Int) {
     if reference.is_optional and @rng.chance(0.3) { continue }
     candidates = @visible_in(outcome, reference.parent_table)
     if @rng.choice(candidates) is some(id) {
-      parents.push(Parent { column: reference.column, id, child_wins: reference.child_wins })
+      parents.push(reference.to(id))
       assignments.push("{reference.column}={@script_name(outcome, id)}")
     } else if not reference.is_optional {
       return
