@@ -71,7 +71,8 @@ test "a random script prints just what the model says, whatever the network does
 ) with scenarios {
   arguments =
     "--seed={seed} --loss {faults.loss} --duplication {faults.duplication} --delay {faults.delay}"
-  with_tool(() => expect_as_modeled(ModelScript.new(seed, node_count, 30), arguments))
+  has_updates = each(false, true)
+  with_tool(() => expect_as_modeled(ModelScript.new(seed, node_count, 30, has_updates), arguments))
 }
 
 test "long scripts with many clashes print just what the model says" with scenarios {
@@ -87,6 +88,28 @@ test "long scripts with many clashes print just what the model says" with scenar
   // The scripts are only of use while they reach every kind of reason.
   for words in [
     "along with", "restored too", "after it was", "is child-wins", "is deletion-wins", "is hidden",
+  ] {
+    expect printed.count(words) > 20
+  }
+}
+
+test "long scripts with many updates print just what the model says" with scenarios {
+  var printed = ""
+  with_tool(
+    () => for seed in 0..60 {
+      modeled = ModelScript.new(seed, 2 + seed % 4, 200, has_updates: true)
+      expect_as_modeled(modeled, "--seed {seed}")
+      printed.add(modeled.printed.join(""))
+    }
+  )
+
+  for words in [
+    "moved it while",
+    "moved that row meanwhile",
+    "moved that row after",
+    "but change",
+    "but the row is hidden",
+    "but the row is deleted",
   ] {
     expect printed.count(words) > 20
   }

@@ -4,7 +4,7 @@
 import random
 import ./change { ChangeId }
 import ./explain { Reason }
-import ./model { Model, Outcome, Parent }
+import ./model { Cell, Model, Outcome, Parent }
 
 const table_count = 3
 
@@ -21,12 +21,13 @@ fn Reference.to(self, id: ChangeId) -> Parent {
   Parent { column: @column, id, child_wins: @child_wins, position: @position }
 }
 
-data Inserted { table: Int, name: Text, note: Text, parents: List<Parent> }
+data Inserted { table: Int, name: Text, note: Text }
 
 pub type ModelScript {
   pub readonly lines: List<Text> = [],
   pub readonly printed: List<Text> = [],  // What each `show` prints.
   rng: random.Rng,
+  has_updates: Bool,
   references: List<List<Reference>> = [],  // By table.
   known: List<Set<ChangeId>>,              // By node.
   sides: List<Int>,                        // By node.
@@ -35,9 +36,15 @@ pub type ModelScript {
   targets: Map<ChangeId, ChangeId> = Map(),  // The row that each deletion named.
 }
 
-pub fn ModelScript.new(seed: Int, node_count: Size, step_count: Size) -> ModelScript {
+pub fn ModelScript.new(
+  seed: Int,
+  node_count: Size,
+  step_count: Size,
+  has_updates: Bool = false,
+) -> ModelScript {
   var script = ModelScript {
     rng: random.new(seed),
+    has_updates,
     known: List.filled(node_count, Set<ChangeId>()),
     sides: List.filled(node_count, 0),
   }
@@ -66,7 +73,9 @@ fn ModelScript.declare(edit self) {
   for table in 0..table_count {
     @references.push([])
     for at, column in ["a", "b", "c"].first_items(table + @rng.below(2)) {
-      parent_table = @rng.below(table_count)
+      // Most references would otherwise be in a circle, and couldn't be updated.
+      is_upward = @has_updates and table > 0 and @rng.chance(0.8)
+      parent_table = @rng.below(if is_upward { table } else { table_count })
       child_wins = @rng.chance(0.6)
 
       // A circle of required references would leave no way to insert the first row.
@@ -87,6 +96,11 @@ fn ModelScript.declare(edit self) {
 
 fn ModelScript.add_step(edit self) {
   node = @rng.below(@known.size)
+  if @has_updates and @rng.chance(0.5) {
+    @update(node)
+    return
+  }
+
   match @rng.below(20) {
     0..=10 => @insert(node)
     11..=13 => @delete(node)
@@ -125,7 +139,7 @@ fn ModelScript.insert(edit self, node: Int) {
   @rng.shuffle(edit assignments)
   @lines.push("n{node}: insert t{table} {name} {assignments.join(" ")}")
   id = @model.insert(node, @known[node], parents)
-  @rows[id] = Inserted { table, name, note, parents }
+  @rows[id] = Inserted { table, name, note }
   @known[node].add(id)
 }
 
@@ -135,6 +149,38 @@ fn ModelScript.delete(edit self, node: Int) {
   @lines.push("n{node}: delete t{@rows[target].table} {@script_name(outcome, target)}")
   id = @model.delete(node, @known[node], target)
   @targets[id] = target
+  @known[node].add(id)
+}
+
+fn ModelScript.leads_to(self, from: Int, to: Int, steps_left: Int = table_count) -> Bool {
+  from == to
+    or (steps_left > 0
+      and @references[from].any(reference => @leads_to(reference.parent_table, to, steps_left - 1)))
+}
+
+fn ModelScript.update(edit self, node: Int) {
+  outcome = @model.outcome(@known[node])
+  row = @rng.choice(outcome.visible.keys().sorted()) else return
+  table = @rows[row].table
+  var cells = Map<Text, Cell>()
+  if @rng.chance(0.4) {
+    cells["note"] = if @rng.chance(0.2) { :blank } else { :text("y{@rng.below(3)}") }
+  }
+
+  for reference in copy @references[table] {
+    if @leads_to(reference.parent_table, table) or @rng.chance(0.5) { continue }
+    if reference.is_optional and @rng.chance(0.3) {
+      cells[reference.column] = :blank
+    } else if @rng.choice(@visible_in(outcome, reference.parent_table)) is some(id) {
+      cells[reference.column] = :parent(reference.to(id))
+    }
+  }
+
+  if cells.is_empty() { return }
+  var assignments = cells.map((column, cell) => "{column}={@cell_text(outcome.visible, cell)}")
+  @rng.shuffle(edit assignments)
+  @lines.push("n{node}: update t{table} {@script_name(outcome, row)} {assignments.join(" ")}")
+  id = @model.update(node, @known[node], row, cells)
   @known[node].add(id)
 }
 
@@ -177,6 +223,14 @@ fn ModelScript.name_among(self, ids: Set<ChangeId>, id: ChangeId) -> Text {
   if is_shared { "{row.name}@{change_name(id)}" } else { row.name }
 }
 
+fn ModelScript.cell_text(self, among: Set<ChangeId>, cell: Cell) -> Text {
+  match cell {
+    :blank => ""
+    :text(text) => text
+    :parent(parent) => @name_among(among, parent.id)
+  }
+}
+
 fn ModelScript.script_name(self, outcome: Outcome, id: ChangeId) -> Text {
   @name_among(outcome.visible, id)
 }
@@ -195,7 +249,30 @@ fn ModelScript.describe(self, outcome: Outcome) -> Text {
     .map(id => @paragraph(outcome, "Restored", id, @model.why_restored(outcome, id)))
   hidden = @in_order(outcome.hidden)
     .map(id => @paragraph(outcome, "Hidden", id, @model.why_hidden(outcome, id)))
-  (tables + restored + hidden).join("\n")
+  losers = Set.of(outcome.parents.keys()).filter(id => not @model.losses(outcome, id).is_empty())
+  lost = @in_order(losers).map(id => @lost_updates(outcome, id))
+  (tables + restored + hidden + lost).join("\n")
+}
+
+fn ModelScript.lost_updates(self, outcome: Outcome, row: ChangeId) -> Text {
+  var text = "Lost updates to {@full_name(outcome, row)}:\n"
+  losses = @model.losses(outcome, row)
+  for column in ["note", "a", "b", "c"] {
+    for loss in losses.filter(loss => loss.column == column) {
+      why = if outcome.visible.has(row) {
+        "change {change_name(@model.setter(outcome.known, row, column))} won"
+      } else if outcome.hidden.has(row) {
+        "the row is hidden"
+      } else {
+        "the row is deleted"
+      }
+
+      text.add("  n{loss.write.node} set {column} to \"{@cell_text(outcome.known, loss.cell)}\" ")
+      text.add("(change {change_name(loss.write)}), but {why}\n")
+    }
+  }
+
+  text
 }
 
 fn ModelScript.table(self, outcome: Outcome, table: Int) -> Text {
@@ -203,9 +280,11 @@ fn ModelScript.table(self, outcome: Outcome, table: Int) -> Text {
   for reference in @references[table] { heading.push(reference.column) }
   var grid: List<List<Text>> = [heading + [""], heading.map(title => "-".repeat(title.size)) + [""]]
   for id in @visible_in(outcome, table) {
-    var cells: List<Text> = [@name_among(outcome.known, id), @rows[id].note]
+    updated = @model.updated_cell(outcome.known, id, "note")
+    note = updated.map(cell => @cell_text(outcome.known, cell)) else @rows[id].note
+    var cells: List<Text> = [@name_among(outcome.known, id), note]
     for reference in @references[table] {
-      parent = @rows[id].parents.first_where(parent => parent.column == reference.column)
+      parent = outcome.parents[id].first_where(parent => parent.column == reference.column)
       cells.push(parent.map(found => @name_among(outcome.known, found.id)) else "")
     }
 
@@ -248,16 +327,23 @@ fn ModelScript.sentence(self, outcome: Outcome, id: ChangeId, reason: Reason) ->
   match reason {
     :deleted(write) => "n{write.node} deleted it{@details(outcome, write, id)}"
     :parent_hidden(link) => "its {link.column}, {@full_name(outcome, link.parent)}, is hidden"
-    :lost_clash(link, write) => "n{id.node} added it while n{write.node} deleted "
-      + "{@full_name(outcome, link.parent)}{@details(outcome, write, link.parent)}, "
-      + "and t{@rows[id].table}.{link.column} is deletion-wins"
+    :lost_clash(link, write) =>
+      "{@who_set(outcome, id, link.column)} it while n{write.node} deleted "
+        + "{@full_name(outcome, link.parent)}{@details(outcome, write, link.parent)}, "
+        + "and t{@rows[id].table}.{link.column} is deletion-wins"
     :needed(child, link, need) => "{@full_name(outcome, child)} needs it, since " + match need {
       :also_restored => "that row was restored too"
       :freed => "that row is no longer hidden"
-      :added_later => "n{child.node} added that row after it was restored"
-      :won_clash => "n{child.node} added that row meanwhile, and t{@rows[child].table}.{link.column} is child-wins"
+      :added_later => "{@who_set(outcome, child, link.column)} that row after it was restored"
+      :won_clash => "{@who_set(outcome, child, link.column)} that row meanwhile, "
+        + "and t{@rows[child].table}.{link.column} is child-wins"
     }
   }
+}
+
+fn ModelScript.who_set(self, outcome: Outcome, row: ChangeId, column: Str) -> Text {
+  write = @model.setter(outcome.known, row, column)
+  if @rows.has(write) { "n{write.node} added" } else { "n{write.node} moved" }
 }
 
 // Says which deletion took the row, and which row it named if that was another.
