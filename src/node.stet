@@ -111,7 +111,7 @@ pub fn Node.delete(edit self, target: ChangeId) {
 
   deletion = Deletion { stamp: @next_stamp(), target, rows: @visible_subtree(target) }
   @history.append(:delete(deletion))
-  proof view.stays_right_elsewhere(old @history, @view, @history, deletion.rows, [])
+  proof view.stays_right_elsewhere(old @history, @view, @history, deletion.rows, [], [])
   @view.update(@history, deletion.rows)
   proof deletion_takes_effect(old self, deletion, @history, @view)
 }
@@ -162,9 +162,9 @@ pub fn Node.update(edit self, row: ChangeId, values: Map<Text, Value>) {
     Assignment { update: stamp.id, column, revision: shown_revision + 1, value }
   })
 
-  unsettled = @view.set_aside(@history, [row])
+  former_parents = @view.set_aside(@history, [row])
   @history.append(:update(Update { stamp, row, assignments }))
-  @view.update(@history, [], unsettled)
+  @view.update(@history, [], [row], former_parents)
 }
 
 pub spec fn shows_the_parents(node: Node, values: Map<Text, Value>) -> Bool {
@@ -184,7 +184,7 @@ pub fn Node.merge(edit self, take changes: List<Change>) {
   }
 
   updated = changes.filter_map(change => change.updated_row()).filter(id => @history.rows.has(id))
-  unsettled = @view.set_aside(@history, updated)
+  former_parents = @view.set_aside(@history, updated)
   before = copy @history.version
   for at, change in take changes {
     invariant keeps_every_change(old @history, @history)
@@ -201,6 +201,6 @@ pub fn Node.merge(edit self, take changes: List<Change>) {
   }
 
   touched = @history.rows_touched_after(before)
-  proof view.stays_right_elsewhere(old @history, @view, @history, touched, unsettled)
-  @view.update(@history, touched, unsettled)
+  proof view.stays_right_elsewhere(old @history, @view, @history, touched, updated, former_parents)
+  @view.update(@history, touched, updated, former_parents)
 }

@@ -122,8 +122,7 @@ fn is_beaten(history: History, row: ChangeId) -> Bool {
   })
 }
 
-// Takes out rows that are about to be updated, while the history still has the parents that they
-// may leave. Returns the rows for `update` to look at again.
+// Takes out rows that are about to be updated, and returns the parents that they may be leaving.
 pub fn View.set_aside(edit self, history: History, rows: [ChangeId]) -> List<ChangeId> {
   var parents = List<ChangeId>()
   for id in rows {
@@ -132,21 +131,28 @@ pub fn View.set_aside(edit self, history: History, rows: [ChangeId]) -> List<Cha
     parents.append(links.map(link => link.parent))
   }
 
-  // The last are settled first, so a restored parent that's still needed doesn't go and come back.
-  parents + rows
+  parents
 }
 
 // Brings the view up to date. `touched` has the rows that have been inserted or deleted since it
-// was right, and `unsettled` is from `set_aside`. It starts from those, and only follows references
-// for as long as rows change.
-pub fn View.update(edit self, history: History, touched: [ChangeId], unsettled: [ChangeId] = []) {
-  proved require is_right_apart_from(history, self, touched, unsettled)
+// was right, and `updated` those that were set aside. It starts from those, and only follows
+// references for as long as rows change.
+pub fn View.update(
+  edit self,
+  history: History,
+  touched: [ChangeId],
+  updated: [ChangeId] = [],
+  former_parents: [ChangeId] = [],
+) {
+  proved require is_right_apart_from(history, self, touched, updated, former_parents)
   claim follows_the_rules(history, self) and knows_the_children(history, self)
   claim has_references_intact(history, self)
 
-  suspects = touched + touched.flat_map(id => history.children_of(id)) + unsettled
+  suspects = touched + touched.flat_map(id => history.children_of(id)) + updated
   hidden_or_freed = @hide_the_losers(history, suspects)
-  @settle(history, touched + hidden_or_freed + unsettled)
+
+  // The last are settled first, so a restored parent that's still needed doesn't go and come back.
+  @settle(history, former_parents + touched + hidden_or_freed + updated)
 }
 
 // Follows chains down from the pending rows, and returns those that it hid or freed.

@@ -21,23 +21,38 @@ spec fn settles_all_but(history: History, view: View, pending: [ChangeId]) -> Bo
     and every id, _ in history.rows { pending.has(id) or is_settled(history, view, id) }
 }
 
-// Only a listed row may be wrongly visible or not, and only it or a touched row's child may be
-// wrongly hidden or not.
+// Only a listed row may be wrongly visible or not. Only a touched row, its child or an updated row
+// may be wrongly hidden or not.
 pub spec fn is_right_apart_from(
   history: History,
   view: View,
   touched: [ChangeId],
-  unsettled: [ChangeId],
+  updated: [ChangeId],
+  former_parents: [ChangeId],
 ) -> Bool {
   knows_the_children(history, view)
     and (every id in view.visible { history.rows.has(id) })
     and (every id in view.hidden { history.rows.has(id) })
     and every id, _ in history.rows {
-      touched.has(id)
-        or unsettled.has(id)
-        or (is_settled(history, view, id)
+      if not touched.has(id) and not updated.has(id) {
+        (is_settled(history, view, id) or former_parents.has(id))
           and (is_judged(history, view.hidden, id)
-            or any link in history.links(id) { touched.has(link.parent) }))
+            or any link in history.links(id) { touched.has(link.parent) })
+      }
+    }
+}
+
+// The view was right until these rows, which have these parents, were taken out of it.
+pub spec fn has_set_aside(
+  history: History,
+  view: View,
+  rows: [ChangeId],
+  parents: [ChangeId],
+) -> Bool {
+  knows_the_children(history, view)
+    and (every id in view.visible { history.rows.has(id) and not rows.has(id) })
+    and every id, _ in history.rows {
+      rows.has(id) or parents.has(id) or is_settled(history, view, id)
     }
 }
 
@@ -46,18 +61,17 @@ pub proof fn stays_right_elsewhere(
   view: View,
   after: History,
   touched: [ChangeId],
-  unsettled: [ChangeId],
+  updated: [ChangeId],
+  former_parents: [ChangeId],
 ) {
-  require hides_the_losers(before, view.hidden), knows_the_children(before, view)
-  require settles_all_but(before, view, unsettled)
+  require hides_the_losers(before, view.hidden),
+    has_set_aside(before, view, updated, former_parents)
   require keeps_every_change(before, after), touches_only(before, after, touched)
   require every id, update in after.updates.by_id {
-    if not before.updates.by_id.has(id) and before.rows.has(update.row) {
-      unsettled.has(update.row) and not view.visible.has(update.row)
-    }
+    before.updates.by_id.has(id) or not before.rows.has(update.row) or updated.has(update.row)
   }
 
-  claim is_right_apart_from(after, view, touched, unsettled)
+  claim is_right_apart_from(after, view, touched, updated, former_parents)
 }
 
 // By induction from parents to children.
