@@ -2,12 +2,11 @@
 import ./change { Change, ChangeId, Content, NodeId, Value }
 import ./gossip { Message, is_causal, is_sound }
 import ./history {
-  History, adds_only, agree, builds_on, change_at, depth, has_change, holds, is_in_order_for,
-  keeps_every_change, names_row, takes_only,
+  History, adds_only, agree, builds_on, change_at, depth, has_change, have_same_changes,
+  have_same_values, holds, is_in_order_for, keeps_every_change, names_row, takes_only,
 }
 import ./network { Envelope, Faults, Network }
 import ./node { Node, is_next_stamp, shows_the_parents }
-import ./view { have_same_changes }
 
 part proofs/cluster
 
@@ -72,9 +71,10 @@ pub fn Cluster.update(edit self, node: NodeId, row: ChangeId, values: Map<Text, 
   proved require node < @nodes.size
     and @nodes[node].shows(row)
     and shows_the_parents(@nodes[node], values)
+  claim @nodes[node].shows(row)
+  claim every column, value in values { @nodes[node].history.value(row, column) == value }
 
-  spec id = @nodes[node].history.version.next_id(node)
-  @nodes[node].update(row, values)
+  id = @nodes[node].update(row, values)
   proof write_is_consistent(
     old @nodes,
     node,
@@ -143,11 +143,13 @@ fn Cluster.hand_over(edit self, take envelope: Envelope<Message>) {
   if take reply is some(answer) { @network.send(answer) }
 }
 
-// They have the same changes, and show and hide the same rows.
+// They have the same changes and values, and show and hide the same rows.
 pub spec fn are_alike(a: Node, b: Node) -> Bool {
-  have_same_changes(a.history, b.history) and every id: ChangeId {
-    a.shows(id) == b.shows(id) and a.view.hidden.has(id) == b.view.hidden.has(id)
-  }
+  have_same_changes(a.history, b.history)
+    and have_same_values(a.history, b.history)
+    and every id: ChangeId {
+      a.shows(id) == b.shows(id) and a.view.hidden.has(id) == b.view.hidden.has(id)
+    }
 }
 
 // Runs rounds until all the nodes that can reach each other have the same changes. Only the

@@ -1,13 +1,14 @@
 // The changes that one node has. It takes a change only after all that the change's author had, so
 // a child never arrives before its parent, nor a deletion or an update before its rows.
-import ./change { Change, ChangeId, Deletion, Link, Row, Stamp, Update, Value, Version }
+import ./change { Assignment, Change, ChangeId, Deletion, Link, Row, Stamp, Update, Value, Version }
 import ./children { Children, has_child, points_to }
-import ./outstanding { Outstanding }
-import ./updates { Updates, is_winning_link }
+import ./outstanding { Outstanding, lists_the_outstanding }
+import ./updates { Updates, is_winning_link, was_made }
 
 part proofs/history
 
 type IdsByRow = Map<ChangeId, List<ChangeId>>
+type LinksByRow = Map<ChangeId, List<Link>>
 
 pub type History {
   pub readonly version: Version = Version {},
@@ -15,7 +16,7 @@ pub type History {
   pub readonly deletions: Map<ChangeId, Deletion> = Map(),
   pub readonly updates: Updates = Updates.new(),
   pub readonly outstanding: Outstanding = Outstanding.new(),
-  updated_links: Map<ChangeId, List<Link>> = Map(),  // The links that each updated row has now.
+  updated_links: LinksByRow = Map(),  // The links that each updated row has now.
   by_name: Map<(Text, Text), List<ChangeId>> = Map(),
   children: Children = Children.new(),
   tombstones: IdsByRow = Map(),  // For each row, the deletions that list it.
@@ -29,14 +30,19 @@ pub type History {
   }
   claim parents_come_first(@rows)
   claim every id, _ in @updated_links { @rows.has(id) }
-  claim has_the_winning_links(self)
-  claim lists_the_children(self)
+  claim has_the_winning_links(@rows, @updates, @updated_links)
+  claim lists_the_children(@rows, @updated_links, @children)
   claim lists_the_deletions(@deletions, @tombstones)
+  claim lists_the_outstanding(@updates.by_id, @deletions, @outstanding)
 
   // The version counts just the changes that are here, and no id is used twice.
   claim every id: ChangeId { has_change(self, id) == (id.number > 0 and @version.has(id)) }
   claim every id, _ in @rows { not @deletions.has(id) }
   claim every id, _ in @updates.by_id { not @rows.has(id) and not @deletions.has(id) }
+
+  // Nothing here knew of an update that's yet to come.
+  claim every _, deletion in @deletions { @version.has_all(deletion.stamp.seen) }
+  claim every _, update in @updates.by_id { @version.has_all(update.stamp.seen) }
 
   // A change's author had fewer changes than any history that has it.
   claim every _, row in @rows { row.stamp.seen.counts.sum() < @version.counts.sum() }
@@ -93,18 +99,26 @@ pub spec fn parents_come_first(rows: Map<ChangeId, Row>) -> Bool {
   }
 }
 
-spec fn has_the_winning_links(history: History) -> Bool {
-  every id, row in history.rows {
+spec fn has_the_winning_links(
+  rows: Map<ChangeId, Row>,
+  updates: Updates,
+  updated: LinksByRow,
+) -> Bool {
+  every id, row in rows {
     every link: Link {
-      history.links(id).has(link) == is_winning_link(history.updates, row, link)
+      links_of(rows, updated, id).has(link) == is_winning_link(updates, row, link)
     }
   }
 }
 
-spec fn lists_the_children(history: History) -> Bool {
+spec fn lists_the_children(
+  rows: Map<ChangeId, Row>,
+  updated: LinksByRow,
+  children: Children,
+) -> Bool {
   every parent: ChangeId {
     every id: ChangeId {
-      has_child(history.children, parent, id) == points_to(history.links(id), parent)
+      has_child(children, parent, id) == points_to(links_of(rows, updated, id), parent)
     }
   }
 }
@@ -210,11 +224,23 @@ pub spec fn adds_only(before: History, change: Change, after: History) -> Bool {
       })
       and identical(after.rows, before.rows)
       and identical(after.deletions, before.deletions)
+      and updates.keeps_other_winners(before.updates, update, after.updates)
   }
 }
 
-spec fn has_same_updates(before: History, after: History) -> Bool {
+pub spec fn has_same_updates(before: History, after: History) -> Bool {
   identical(after.updates, before.updates) and identical(after.updated_links, before.updated_links)
+}
+
+// The Maps' `==` ignores the order in which the changes arrived.
+pub spec fn have_same_changes(a: History, b: History) -> Bool {
+  a.rows == b.rows and a.deletions == b.deletions and a.updates.by_id == b.updates.by_id
+}
+
+pub spec fn have_same_values(a: History, b: History) -> Bool {
+  every id, _ in a.rows {
+    b.rows.has(id) and every column: Text { a.value(id, column) == b.value(id, column) }
+  }
 }
 
 pub fn History.new() -> History { History {} }
@@ -225,13 +251,17 @@ pub fn History.rows_named(self, table: Str, name: Str) -> [ChangeId] {
 }
 
 // Returns the winning values of a row's references, in the order of their columns.
-pub fn History.links(self, row: ChangeId) -> [Link] {
-  if @updated_links.get(row) is some(links) { return links }
-  if @rows.get(row) is some(inserted) { inserted.content.links } else { [] }
+pub fn History.links(self, row: ChangeId) -> [Link] { links_of(@rows, @updated_links, row) }
+
+fn links_of(rows: Map<ChangeId, Row>, updated: LinksByRow, row: ChangeId) -> [Link] {
+  if updated.get(row) is some(links) { return links }
+  if rows.get(row) is some(inserted) { inserted.content.links } else { [] }
 }
 
 // Returns the winning value of one column.
 pub fn History.value(self, row: ChangeId, column: Str) -> Value {
+  claim if @rows.has(row) and result is :link(link) { @links(row).has(link) }
+
   if @updates.winner(row, column) is some(winner) { return winner.value }
   @rows[row].content.value(column)
 }
@@ -313,7 +343,7 @@ pub fn History.append(edit self, take change: Change) {
     }
     :update(update) => {
       @outstanding.add_update(update)
-      before = copy @links(update.row)
+      before = copy links_of(@rows, @updated_links, update.row)
       @updates.add(update)
       after = @updates.links_after(update, before)
       @children.remove(update.row, before)

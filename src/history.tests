@@ -1,4 +1,4 @@
-import ./change { Assignment, Content, NodeId, Rank }
+import ./change { Content, NodeId, Rank }
 
 fn stamp(node: NodeId, number: Size, seen: List<Size>) -> Stamp {
   Stamp { id: ChangeId { node, number }, seen: Version { counts: seen } }

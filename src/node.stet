@@ -4,12 +4,13 @@ import ./change {
 }
 import ./children { points_to }
 import ./history {
-  History, adds_only, has_change, holds, is_consistent_with, is_in_order_for, keeps_every_change,
-  takes_only,
+  History, adds_only, has_change, have_same_changes, have_same_values, height, holds,
+  is_consistent_with, is_in_order_for, keeps_every_change, takes_only,
 }
+import ./updates
 import ./view {
-  View, follows_the_rules, has_references_intact, have_same_changes, has_parent_in, is_deleted,
-  loses_a_clash, has_child_in, knows_the_children,
+  View, follows_the_rules, has_references_intact, has_parent_in, is_deleted, loses_a_clash,
+  has_child_in, knows_the_children,
 }
 
 part proofs/node
@@ -30,7 +31,9 @@ pub proof fn same_changes_show_same_rows(a: Node, b: Node) {
   require have_same_changes(a.history, b.history)
   claim every id: ChangeId { a.shows(id) == b.shows(id) }
   claim every id: ChangeId { a.view.hidden.has(id) == b.view.hidden.has(id) }
+  claim have_same_values(a.history, b.history)
 
+  history.same_changes_give_same_values(a.history, b.history)
   view.same_changes_give_same_view(a.history, a.view, b.history, b.view)
 }
 
@@ -149,22 +152,53 @@ fn Node.visible_subtree(self, top: ChangeId) -> List<ChangeId> {
   found.into_list()
 }
 
-// Sets some of a row's columns.
-pub fn Node.update(edit self, row: ChangeId, values: Map<Text, Value>) {
+// Sets some of a row's columns, and returns the id of that change.
+pub fn Node.update(edit self, row: ChangeId, values: Map<Text, Value>) -> ChangeId {
   proved require @shows(row) and shows_the_parents(self, values)
   require every _, value in values {
     if value is :link(link) { @rank(link.parent) < @rank(row) } else { true }
   }
 
-  stamp = @next_stamp()
-  assignments = values.map((column, value) => {
-    shown_revision = @history.updates.winner(row, column)?.revision else 0
-    Assignment { update: stamp.id, column, revision: shown_revision + 1, value }
-  })
+  // One change is made, and it records just what the node knew.
+  claim @history.updates.by_id.get(result) is some(made)
+    and adds_only(old @history, :update(made), @history)
+    and is_next_stamp(old self, made.stamp)
+    and made.row == row
+    and every id: ChangeId {
+      if history.names_row(:update(made), id) { (old self).shows(id) }
+    }
 
-  former_parents = @view.set_aside(@history, [row])
-  @history.append(:update(Update { stamp, row, assignments }))
-  @view.update(@history, [], [row], former_parents)
+  // The values show at once, and no other value alters.
+  claim @shows(row) and every column, value in values { @history.value(row, column) == value }
+  claim every id, _ in @history.rows {
+    every column: Text {
+      (id == row and values.has(column))
+        or @history.value(id, column) == (old @history).value(id, column)
+    }
+  }
+
+  // Each has the next revision, even if it's the same as before.
+  claim every column, _ in values {
+    @history.updates.revision(row, column) == (old @history).updates.revision(row, column) + 1
+  }
+
+  // No row appears, and only restored rows that are no longer needed go.
+  claim every id in @view.visible { (old self).shows(id) }
+  claim every id in old @view.visible {
+    @shows(id) or (is_deleted(old @history, id) and not has_child_in(@history, id, @view.visible))
+  }
+
+  update = @history.updates.draft(@next_stamp(), row, values)
+  id = update.stamp.id
+  spec made = update
+  updated: List<ChangeId> = [row]
+  former_parents = @view.set_aside(@history, updated)
+  @history.append(:update(update))
+  proof updates.draft_wins(old @history.updates, made, values, @history.updates)
+  proof view.stays_right_elsewhere(old @history, @view, @history, [], updated, former_parents)
+  @view.update(@history, [], updated, former_parents)
+  proof update_takes_effect(old self, made, @history, @view)
+  id
 }
 
 pub spec fn shows_the_parents(node: Node, values: Map<Text, Value>) -> Bool {

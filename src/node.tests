@@ -70,7 +70,9 @@ fn Node.add_ranked(edit self, name: Str, rank: Rank, parent: ChangeId, policy: P
 }
 
 fn Node.move(edit self, row: ChangeId, parent: ChangeId, policy: Policy) {
-  @update(row, Map.of_pairs([("parent", Value.link(Link { column: "parent", parent, policy }))]))
+  _ = @update(row, Map.of_pairs([
+    ("parent", Value.link(Link { column: "parent", parent, policy })),
+  ]))
 }
 
 fn Node.pull(edit self, other: Node) { @merge(other.history.changes_after(@history.version)) }

@@ -98,7 +98,7 @@ test "a lost value is printed as in a table, with nothing escaped" {
   ann = paris.add("ann")
   tokyo.pull(paris)
   paris.delete(ann)
-  tokyo.update(ann, Map.of_pairs([("city", Value.text(given))]))
+  _ = tokyo.update(ann, Map.of_pairs([("city", Value.text(given))]))
   paris.pull(tokyo)
   expect describe(family_schema(), paris)
     .ends_with("\n  tokyo set city to \"{printed}\" (change tokyo.1), but the row is deleted\n")

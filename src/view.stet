@@ -2,7 +2,9 @@
 // deleted or *hidden*, which means that it lost a clash, or that one of its ancestors did.
 import ./change { ChangeId, Deletion, Link }
 import ./children { Children, has_child, points_to }
-import ./history { History, keeps_every_change, touches_only }
+import ./history {
+  History, have_same_changes, height, keeps_every_change, parents_are_lower, touches_only,
+}
 
 part proofs/view
 
@@ -124,8 +126,13 @@ fn is_beaten(history: History, row: ChangeId) -> Bool {
 
 // Takes out rows that are about to be updated, and returns the parents that they may be leaving.
 pub fn View.set_aside(edit self, history: History, rows: [ChangeId]) -> List<ChangeId> {
+  proved require shows_the_rest(history, self) and knows_the_children(history, self)
+  claim has_set_aside(history, self, rows, result) and identical(@hidden, old @hidden)
+
   var parents = List<ChangeId>()
-  for id in rows {
+  for at, id in rows {
+    invariant has_set_aside(history, self, rows[..at], parents) and identical(@hidden, old @hidden)
+
     links = history.links(id)
     @stop_showing(id, links)
     parents.append(links.map(link => link.parent))
@@ -153,6 +160,7 @@ pub fn View.update(
 
   // The last are settled first, so a restored parent that's still needed doesn't go and come back.
   @settle(history, former_parents + touched + hidden_or_freed + updated)
+  proof parents_are_lower(history)
 }
 
 // Follows chains down from the pending rows, and returns those that it hid or freed.
@@ -204,18 +212,13 @@ fn View.settle(edit self, history: History, take pending: List<ChangeId>) {
   }
 }
 
-// The Maps' `==` ignores the order in which the changes arrived.
-pub spec fn have_same_changes(a: History, b: History) -> Bool {
-  a.rows == b.rows and a.deletions == b.deletions and a.updates.by_id == b.updates.by_id
-}
-
 // The rules allow only one view of a set of changes.
 pub proof fn same_changes_give_same_view(a: History, a_view: View, b: History, b_view: View) {
   require have_same_changes(a, b), follows_the_rules(a, a_view), follows_the_rules(b, b_view)
   claim every id: ChangeId { a_view.hidden.has(id) == b_view.hidden.has(id) }
   claim every id: ChangeId { a_view.visible.has(id) == b_view.visible.has(id) }
 
-  hidden_agree_before(a, a_view.hidden, b, b_view.hidden, a.rows.size)
+  hidden_agree_before(a, a_view.hidden, b, b_view.hidden, history.height_limit())
   prove every id: ChangeId { a_view.hidden.has(id) == b_view.hidden.has(id) }
   visible_agree_from(a, a_view, b, b_view, 0)
 }

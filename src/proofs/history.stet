@@ -1,4 +1,5 @@
-// Why changes that come in order are all taken.
+// Why changes that come in order are all taken, why their order doesn't matter, and why rows are
+// never in a circle.
 part of history
 
 // A history that has taken the changes before this one either has it or is ready for it.
@@ -9,7 +10,43 @@ pub proof fn next_is_ready(start: History, changes: [Change], at: Int, now: Hist
   require every i in 0..at { holds(now, changes[i]) }
   claim holds(now, changes[at]) or can_take(now, changes[at])
 
-  if not has_change(now, changes[at].stamp().id) { has_all_it_builds_on(now, changes[at]) }
+  next = changes[at]
+  prove every id: ChangeId {
+    if builds_on(next, id) { has_change(now, id) }
+  }
+
+  prove every source: History {
+    if agree(source, start) and every change in changes { holds(source, change) } {
+      fits(now.rows, next) and (holds(now, next) or not has_change(now, next.stamp().id))
+    }
+  } by {
+    still_agrees(source, start, changes, now)
+    fits_here_too(source, now, next)
+  }
+
+  if not has_change(now, next.stamp().id) { has_all_it_builds_on(now, next) }
+}
+
+proof fn still_agrees(source: History, start: History, changes: [Change], now: History) {
+  require agree(source, start), every change in changes { holds(source, change) }
+  require keeps_every_change(start, now), takes_only(start, changes, now)
+  claim agree(source, now)
+}
+
+proof fn fits_here_too(source: History, history: History, change: Change) {
+  require holds(source, change), agree(source, history)
+  require every id: ChangeId {
+    if names_row(change, id) { has_change(history, id) }
+  }
+
+  claim fits(history.rows, change)
+
+  prove fits(source.rows, change)
+  prove every id: ChangeId {
+    if names_row(change, id) {
+      source.rows.has(id) and history.rows.get(id) == source.rows.get(id)
+    }
+  }
 }
 
 proof fn has_all_it_builds_on(history: History, change: Change) {
@@ -18,10 +55,7 @@ proof fn has_all_it_builds_on(history: History, change: Change) {
     if builds_on(change, id) { has_change(history, id) }
   }
 
-  require every id: ChangeId {
-    if names_row(change, id) { history.rows.has(id) }
-  }
-
+  require fits(history.rows, change)
   claim can_take(history, change)
 
   stamp = change.stamp()
@@ -41,4 +75,104 @@ proof fn fewer_of_each(fewer: [Size], more: [Size]) {
     last = fewer.size - 1
     fewer_of_each(fewer[..last], more[..min(last, more.size)])
   }
+}
+
+// Orders rows by rank, and then by when they arrived.
+pub spec fn height(history: History, id: ChangeId) -> Int {
+  claim 0 <= result < height_limit()
+
+  at = history.rows.position(id) else return 0
+  history.rows[id].content.rank * (1 << 57) + at
+}
+
+pub spec fn height_limit() -> Int { (1 << 57) * (1 << 57) }
+
+pub proof fn parents_are_lower(history: History) {
+  claim every id: ChangeId {
+    every link in history.links(id) {
+      history.rows.has(id)
+        and history.rows.has(link.parent)
+        and height(history, link.parent) < height(history, id)
+    }
+  } by {
+    parent_is_lower(history, id, link)
+  }
+}
+
+proof fn parent_is_lower(history: History, id: ChangeId, link: Link) {
+  require history.links(id).has(link)
+  claim history.rows.has(id) and history.rows.has(link.parent)
+  claim height(history, link.parent) < height(history, id)
+
+  prove history.rows.has(id)
+
+  row = history.rows[id]
+  prove is_winning_link(history.updates, row, link)
+  if history.updates.winner(id, link.column) is some(winner) {
+    prove was_made(history.updates.by_id, id, winner) and winner.value == :link(link)
+    prove update_fits(history.rows, history.updates.by_id[winner.update])
+    prove history.rows.get(link.parent) is some(parent) and parent.content.rank < row.content.rank
+  } else {
+    prove row.content.links.has(link) and insert_fits(history.rows, row)
+  }
+}
+
+// The row has the same links in both, and the same changes set them.
+pub spec fn have_same_links(a: History, b: History, row: ChangeId) -> Bool {
+  a.rows.has(row)
+    and b.rows.has(row)
+    and (every link: Link { a.links(row).has(link) == b.links(row).has(link) })
+    and every column: Text { a.origin(row, column) == b.origin(row, column) }
+}
+
+pub proof fn same_updates_give_same_row(a: History, b: History, row: ChangeId) {
+  require a.rows.has(row), a.rows.get(row) == b.rows.get(row)
+  require every id, update in a.updates.by_id { b.updates.by_id.get(id) == update }
+  require every assignment: Assignment {
+    was_made(a.updates.by_id, row, assignment) == was_made(b.updates.by_id, row, assignment)
+  }
+
+  claim have_same_links(a, b, row)
+  claim every column: Text { a.value(row, column) == b.value(row, column) }
+
+  updates.same_updates_give_same_winners(a.updates, b.updates, row)
+  prove every column: Text { a.origin(row, column) == b.origin(row, column) } by {
+    prove a.updates.winner(row, column) == b.updates.winner(row, column)
+    if a.updates.winner(row, column) is some(winner) {
+      prove was_made(a.updates.by_id, row, winner)
+      prove a.updates.by_id[winner.update] == b.updates.by_id[winner.update]
+    }
+  }
+}
+
+pub proof fn same_changes_give_same_values(a: History, b: History) {
+  require have_same_changes(a, b)
+  claim have_same_values(a, b)
+
+  prove every id, _ in a.rows {
+    b.rows.has(id) and every column: Text { a.value(id, column) == b.value(id, column) }
+  } by {
+    same_updates_give_same_row(a, b, id)
+  }
+}
+
+pub proof fn links_are_old_or_new(before: History, update: Update, after: History) {
+  require adds_only(before, :update(update), after)
+
+  spec row = update.row
+  claim every link in after.links(row) {
+    origin = after.origin(row, link.column)
+    (before.links(row).has(link) and origin == before.origin(row, link.column))
+      or (origin == update.stamp
+        and any assignment in update.assignments { assignment.value == :link(link) })
+  }
+}
+
+pub proof fn new_row_is_as_inserted(before: History, row: Row, after: History) {
+  require adds_only(before, :insert(row), after), not before.rows.has(row.stamp.id)
+  claim every column: Text { after.origin(row.stamp.id, column) == row.stamp }
+  claim after.links(row.stamp.id) == row.content.links
+  claim every id: ChangeId { id == row.stamp.id or after.links(id) == before.links(id) }
+
+  prove every column: Text { before.updates.winner(row.stamp.id, column) is none }
 }

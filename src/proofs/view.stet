@@ -72,6 +72,53 @@ pub proof fn stays_right_elsewhere(
   }
 
   claim is_right_apart_from(after, view, touched, updated, former_parents)
+
+  prove every id, _ in before.rows {
+    if not updated.has(id) { history.have_same_links(before, after, id) }
+  } by {
+    history.same_updates_give_same_row(before, after, id)
+  }
+
+  prove every id in view.visible {
+    every parent: ChangeId {
+      points_to(after.links(id), parent) == points_to(before.links(id), parent)
+    }
+  }
+
+  prove knows_the_children(after, view)
+  prove every id, _ in after.rows {
+    touched.has(id) or is_settled(after, view, id) == is_settled(before, view, id)
+  } by {
+    prove has_child_in(after, id, view.visible) == has_child_in(before, id, view.visible)
+    prove touched.has(id) or is_deleted(after, id) == is_deleted(before, id)
+  }
+
+  prove every id, _ in before.rows {
+    if not updated.has(id) and every link in after.links(id) { not touched.has(link.parent) } {
+      is_judged(after, view.hidden, id)
+    }
+  } by {
+    is_judged_alike(before, view.hidden, after, view.hidden, id)
+  }
+}
+
+// Whether a row should be hidden depends only on its links, and on what became of its parents.
+pub proof fn is_judged_alike(
+  a: History,
+  a_hidden: Set<ChangeId>,
+  b: History,
+  b_hidden: Set<ChangeId>,
+  row: ChangeId,
+) {
+  require history.have_same_links(a, b, row)
+  require every link in a.links(row) { a_hidden.has(link.parent) == b_hidden.has(link.parent) }
+  require every id, deletion in a.deletions { b.deletions.get(id) == deletion }
+  require every id, deletion in b.deletions {
+    a.deletions.has(id) or every link in b.links(row) { not deletion.rows.has(link.parent) }
+  }
+
+  claim loses_a_clash(a, row) == loses_a_clash(b, row)
+  claim has_parent_in(a, row, a_hidden) == has_parent_in(b, row, b_hidden)
 }
 
 // By induction from parents to children.
@@ -83,18 +130,15 @@ pub proof fn hidden_agree_before(
   end: Int,
 ) {
   require have_same_changes(a, b), hides_the_losers(a, a_hidden), hides_the_losers(b, b_hidden)
-  require 0 <= end <= a.rows.size
+  require 0 <= end
   decreases end
   claim every id, _ in a.rows {
-    if a.rows.position(id) is some(at) and at < end { a_hidden.has(id) == b_hidden.has(id) }
-  }
-
-  if end > 0 {
+    if height(a, id) < end { a_hidden.has(id) == b_hidden.has(id) }
+  } by {
     hidden_agree_before(a, a_hidden, b, b_hidden, end - 1)
-    row = a.rows.value_at(end - 1)
-    prove b.rows.get(row.stamp.id) == row
-    prove loses_a_clash(a, row.stamp.id) == loses_a_clash(b, row.stamp.id)
-    prove has_parent_in(a, row.stamp.id, a_hidden) == has_parent_in(b, row.stamp.id, b_hidden)
+    history.parents_are_lower(a)
+    history.same_updates_give_same_row(a, b, id)
+    is_judged_alike(a, a_hidden, b, b_hidden, id)
   }
 }
 
@@ -102,21 +146,17 @@ pub proof fn hidden_agree_before(
 proof fn visible_agree_from(a: History, a_view: View, b: History, b_view: View, start: Int) {
   require have_same_changes(a, b), shows_the_rest(a, a_view), shows_the_rest(b, b_view)
   require every id: ChangeId { a_view.hidden.has(id) == b_view.hidden.has(id) }
-  require 0 <= start <= a.rows.size
-  decreases a.rows.size - start
+  require start <= history.height_limit()
+  decreases history.height_limit() - start
   claim every id, _ in a.rows {
-    if a.rows.position(id) is some(at) and at >= start {
-      a_view.visible.has(id) == b_view.visible.has(id)
-    }
-  }
-
-  if start < a.rows.size {
+    if height(a, id) >= start { a_view.visible.has(id) == b_view.visible.has(id) }
+  } by {
     visible_agree_from(a, a_view, b, b_view, start + 1)
-    id = a.rows.key_at(start)
+    history.parents_are_lower(a)
     prove b.rows.has(id)
     prove is_deleted(a, id) == is_deleted(b, id)
 
-    // Its children come later, so the views agree on them.
+    // Its children are higher, so the views agree on them.
     has_child_in_both(a, a_view.visible, b, b_view.visible, id)
   }
 }
@@ -128,10 +168,16 @@ proof fn has_child_in_both(
   b_ids: Set<ChangeId>,
   parent: ChangeId,
 ) {
-  require a.rows == b.rows
-  require every id, row in a.rows {
-    not points_to(row.content.links, parent) or a_ids.has(id) == b_ids.has(id)
+  require have_same_changes(a, b)
+  require every id, _ in a.rows {
+    not points_to(a.links(id), parent) or a_ids.has(id) == b_ids.has(id)
   }
 
   claim has_child_in(a, parent, a_ids) == has_child_in(b, parent, b_ids)
+
+  prove every id, _ in a.rows {
+    points_to(a.links(id), parent) == points_to(b.links(id), parent)
+  } by {
+    history.same_updates_give_same_row(a, b, id)
+  }
 }
