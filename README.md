@@ -1,6 +1,6 @@
 # intact
 
-Several nodes each hold a writable copy of some related tables, and merge their inserts and deletions over a simulated faulty network. When one node deletes a parent while another gives it a new child, the reference's declared policy says who wins. The command runs a script, prints the tables, and explains every row that was restored or hidden.
+Several nodes each hold a writable copy of some related tables, and merge their inserts, updates and deletions over a simulated faulty network. When one node deletes a parent while another gives it a new child, the reference's declared policy says who wins. The command runs a script, prints the tables, explains every row that was restored or hidden, and lists every update that was lost.
 
     stet build -o tmp/intact
     tmp/intact examples/offices.txt
@@ -50,6 +50,7 @@ Declarations come first. Words are quoted as in a shell, and `#` starts a commen
 | `table NAME [COLUMN...]` | Declares a table and its text columns. Each row also has a name. |
 | `reference TABLE.COLUMN -> TABLE POLICY [optional]` | Adds a column that points to a row. POLICY is `child-wins` or `deletion-wins`. A table may point to itself, and may have several references. |
 | `NODE: insert TABLE ROW [COLUMN=VALUE...]` | Inserts a row. The node has to show its parents, and no row of that name in that table. |
+| `NODE: update TABLE ROW COLUMN=VALUE...` | Sets some of a row's columns, as one change. `COLUMN=` blanks a text or an optional reference. The node has to show the row and each new parent. |
 | `NODE: delete TABLE ROW` | Deletes a row, and every row below it that the node shows. |
 | `cut NODE...` | These nodes now reach each other and nobody else. |
 | `heal` | Ends every cut. |
@@ -60,25 +61,40 @@ Declarations come first. Words are quoted as in a shell, and `#` starts a commen
 
 Changes only travel during `tick` and `sync`. Each insert makes a row of its own, so if two rows have had one name, each is printed with the change that made it, as in `ann@paris.1`. A script can name a row that way too.
 
+A reference can't be updated if its parent table is its own table, or leads back to it through references, since two nodes could then move rows into a circle. A script that tries is a bad script.
+
 The exit code is 1 if a node refused a write, which is reported while the run goes on. It's 2 for a bad option or script, before any step runs, and 3 if output was lost.
 
+## Which value wins
+Each column is settled separately. Its inserted value has revision 0, and an update's revision is one more than that of the value that its node showed, even if the value is the same. The highest revision wins, and a tie goes to the node that was declared first.
+
+An update of a column is *lost* if another won or its row isn't visible, unless another update of that column, or a deletion of that row, knew of it. `show` lists those last:
+
+    Lost updates to customers ann:
+      tokyo set city to "Osaka" (change tokyo.1), but change paris.3 won
+
 ## Which rows are visible
-1. A *clash* is a deletion of a parent and an insert of its child, each made without knowing of the other.
+Only a reference's winning value counts, so a move can hide a row or free it. It never undoes the row's deletion.
+
+1. A *clash* is a deletion of a parent and the insert or update that gave it a child, each made without knowing of the other.
 2. A row is *hidden* if it has a clash on a `deletion-wins` reference, or a hidden parent.
 3. Any other row is visible if nobody deleted it. If somebody did, it's *restored* for as long as a visible row points to it.
 
-src/view.stet has those rules, src/node.stet a node's writes, and src/gossip.stet how nodes exchange changes. src/cluster.stet has the claims about all of the nodes together. NOTES.md has the choices that the spec left open.
+src/view.stet has those rules, src/updates.stet and src/lost.stet the rules for values, src/node.stet a node's writes, and src/gossip.stet how nodes exchange changes. src/cluster.stet has the claims about all of the nodes together. NOTES.md has the choices that the spec left open.
 
 A write, or a message that brings news, costs in proportion to the rows that it concerns, however large the tables are. But it's slow to use one name, or to delete and restore one row, many thousands of times, since each earlier time is looked at again. A million rows on three nodes take about 10 s and 2.5 GB. Nothing is saved between runs.
 
 ## What's proved
 A proof covers the calls that return, so none of these says that the command can't panic, hang or run out of memory.
 
-Of every node, after any inserts, deletions and merges:
+Of every node, after any inserts, updates, deletions and merges:
 - No visible row points to a row that's missing, deleted without being restored, or hidden.
 - The visible and hidden rows are exactly those that the three rules above give. So a restored parent has its ancestors, and a deleted row that no visible row needs stays deleted.
-- Two nodes with the same changes have the same visible rows and the same hidden rows, in whatever order the changes came.
+- Two nodes with the same changes have the same visible rows, hidden rows and values, in whatever order the changes came.
 - A node's own insert is visible at once, and no other row comes or goes. Its own deletion removes the row at once and makes none appear, and any other row that goes has lost a parent or had been restored.
+- An updated column's winner has the highest revision, and is from the first node among those that have it. A row's parents are just the winning values of its references.
+- A node's own update shows at once, with the next revision, and alters no other value. No row appears, and only restored rows that are no longer needed go.
+- Each updated value is shown, was replaced or deleted by a node that knew of it, or is listed as lost. Only lost ones are listed.
 - Each write makes one change, which the node can always take in. It records just the changes that the node had, and clashes are judged by that record. A deletion lists just the rows that the node showed, from its target down.
 - A node never loses or alters a change that it has taken in.
 - Just the restored and hidden rows have a list of reasons, and no reason is left out. For a restored row, it names each of its deletions and each visible child. For a hidden row, it names each clash that it lost, each hidden parent and each of its own deletions.
@@ -86,15 +102,18 @@ Of every node, after any inserts, deletions and merges:
 Of any number of nodes, whatever the network loses, repeats, delays or cuts:
 - Every node's copy of a change is just as its author made it.
 - A node's questions go to each of its peers in turn. A peer that gets one makes a reply with all of its changes that the asker lacked, if there are any. A node takes in the whole of every reply that it's handed, however late.
-- When a `sync` ends, nodes that the network connects have the same changes, and the same visible and hidden rows.
+- When a `sync` ends, nodes that the network connects have the same changes, and the same values and visible and hidden rows.
 
-Of a script's insert:
-- Each reference is read with the policy that's declared for its column, and the new row's links get those same columns and policies.
+Of a script's writes:
+- Each reference is read with the policy that's declared for its column, and an inserted row's links get those same columns and policies.
+
+The proofs rely on rows never pointing to each other in a circle. That's proved from the ranks that src/schema.stet gives the tables. That a write respects those ranks is checked on every call, and the ranking itself is only tested.
 
 ## What's only tested
 Random runs on three to nine nodes are compared with an independent model after each step. Random scripts on one to eight nodes, with mixed policies, are run through the command, and must print exactly what the model says. Those, the examples and the scripts in test/ are all that check:
 - That messages do get sent and delivered, so that a `sync` ends, and which nodes a cut separates. The largest test has forty nodes.
 - That no reason is false or printed twice, how a child came to need its parent, and the order of the reasons.
-- The rest of reading and running a script: that a declaration is read rightly, that no reference is dropped, that a name finds the right row, and that each step does what it says.
-- The printed text. The proofs stop at a node's rows and lists of reasons, and say nothing of what `show` makes of them.
-- That a small step stays quick among 300,000 rows.
+- That a lost update is listed once, in order and with the right ending.
+- The rest of reading and running a script: that a declaration is read rightly, that no reference is dropped, that an update's values and policies reach its node, that a name finds the right row, and that each step does what it says.
+- The printed text. The proofs stop at a node's rows, values and lists of reasons and lost updates, and say nothing of what `show` makes of them.
+- That a small step stays quick among 300,000 rows, and an update among 100,000 children, restored ancestors or earlier updates.
