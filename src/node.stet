@@ -195,6 +195,7 @@ pub fn Node.update(edit self, row: ChangeId, values: Map<Text, Value>) -> Change
   former_parents = @view.set_aside(@history, updated)
   @history.append(:update(update))
   proof updates.draft_wins(old @history.updates, made, values, @history.updates)
+  proof history.keeps_other_values(old @history, made, values, @history)
   proof view.stays_right_elsewhere(old @history, @view, @history, [], updated, former_parents)
   @view.update(@history, [], updated, former_parents)
   proof update_takes_effect(old self, made, @history, @view)

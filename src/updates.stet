@@ -107,7 +107,6 @@ fn weigh(edit winners: Winners, row: ChangeId, assignments: [Assignment]) {
 
   for at, assignment in assignments {
     invariant every done in assignments[..at] { has_weighed(winners, row, done) }
-    invariant only_improves(old winners, winners, row, assignments)
 
     if winners.get((row, assignment.column)) is some(winner) and not assignment.beats(winner) {
       continue
@@ -174,11 +173,5 @@ pub proof fn draft_wins(before: Updates, update: Update, values: Map<Text, Value
     after.winner(update.row, column) is some(winner)
       and winner.value == value
       and winner.revision == before.revision(update.row, column) + 1
-  }
-
-  prove every assignment in update.assignments {
-    after.winner(update.row, assignment.column) == assignment
-  } by {
-    highest_revision_wins(after, update.row, assignment)
   }
 }

@@ -24,10 +24,4 @@ pub proof fn reply_is_sound(
 pub proof fn reply_is_consistent(peer: History, changes: List<Change>, asker: History) {
   require agree(peer, asker), every change in changes { holds(peer, change) }
   claim is_consistent_with(asker, changes)
-
-  prove every change in changes {
-    every id: ChangeId {
-      if names_row(change, id) { peer.rows.has(id) }
-    }
-  }
 }

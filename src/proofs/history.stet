@@ -42,11 +42,6 @@ proof fn fits_here_too(source: History, history: History, change: Change) {
   claim fits(history.rows, change)
 
   prove fits(source.rows, change)
-  prove every id: ChangeId {
-    if names_row(change, id) {
-      source.rows.has(id) and history.rows.get(id) == source.rows.get(id)
-    }
-  }
 }
 
 proof fn has_all_it_builds_on(history: History, change: Change) {
@@ -104,13 +99,9 @@ proof fn parent_is_lower(history: History, id: ChangeId, link: Link) {
   claim history.rows.has(id) and history.rows.has(link.parent)
   claim height(history, link.parent) < height(history, id)
 
-  prove history.rows.has(id)
-
   row = history.rows[id]
-  prove is_winning_link(history.updates, row, link)
   if history.updates.winner(id, link.column) is some(winner) {
     prove was_made(history.updates.by_id, id, winner) and winner.value == :link(link)
-    prove update_fits(history.rows, history.updates.by_id[winner.update])
     prove history.rows.get(link.parent) is some(parent) and parent.content.rank < row.content.rank
   } else {
     prove row.content.links.has(link) and insert_fits(history.rows, row)
@@ -137,7 +128,6 @@ pub proof fn same_updates_give_same_row(a: History, b: History, row: ChangeId) {
 
   updates.same_updates_give_same_winners(a.updates, b.updates, row)
   prove every column: Text { a.origin(row, column) == b.origin(row, column) } by {
-    prove a.updates.winner(row, column) == b.updates.winner(row, column)
     if a.updates.winner(row, column) is some(winner) {
       prove was_made(a.updates.by_id, row, winner)
       prove a.updates.by_id[winner.update] == b.updates.by_id[winner.update]
@@ -175,4 +165,20 @@ pub proof fn new_row_is_as_inserted(before: History, row: Row, after: History) {
   claim every id: ChangeId { id == row.stamp.id or after.links(id) == before.links(id) }
 
   prove every column: Text { before.updates.winner(row.stamp.id, column) is none }
+}
+
+pub proof fn keeps_other_values(
+  before: History,
+  update: Update,
+  values: Map<Text, Value>,
+  after: History,
+) {
+  require adds_only(before, :update(update), after),
+    updates.is_draft(before.updates, update, values)
+  claim every id, _ in after.rows {
+    every column: Text {
+      (id == update.row and values.has(column))
+        or after.value(id, column) == before.value(id, column)
+    }
+  }
 }
