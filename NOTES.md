@@ -1,7 +1,7 @@
 # Notes
 
 ## Open questions about the spec
-- **Is an update that sets a reference to the parent that it already had a move?** We say yes, since "setting a column counts even if its value stays the same". So it can clash with a deletion of that parent, and the explanation says "moved".
+- **What should a reinsert do if a reference that it would copy points to a parent that the node doesn't show?** The ticket only refuses a parent that's *given*. We refuse this too (exit 1), even for an optional reference, and name the column, so that the user can give another parent or blank it. Copying it would break rule 1, and restoring the parent, blanking the reference or using a newer row of the parent's name would break rule 10 or 11.
 
 ## Rules that must always hold
 1. No row that I can see points to a row that I can't, however rows are moved.
@@ -13,6 +13,8 @@
 7. However the network loses, repeats or delays messages, nodes that can reach each other end up with all of each other's changes.
 8. No update vanishes silently: each value is shown, was replaced or deleted by a node that knew of it, or is listed as lost.
 9. My own update shows at once, and alters no other value. No row appears, and only restored rows that are no longer needed go.
+10. A reinserted row shows at once, with the old row's values in every column that I didn't give.
+11. Reinserting alters no other value, and no other row comes or goes.
 
 ## Other rules
 - A restored parent brings back its ancestors even across a `deletion-wins` reference, since a policy only settles a clash with a *new* child. If the parent is itself a new child that lost, it can't be restored, and all below it are hidden.
@@ -25,7 +27,9 @@
 - A hidden row restores none of its parents, and is still explained if it was also deleted. A node can't update a row that it has hidden, but a move that arrives from elsewhere can free it, and the rows below it.
 - No line of an explanation is printed twice. So a child that has several references to one restored parent is named once for each different reason, and a clash that it won on each reference is a different reason.
 - A name that's no longer visible can be inserted again. That makes a new row, without the old one's children. If the old one comes back, both are shown.
-- A reference that can't be updated can't be blanked either.
+- An update that sets a reference to the parent that it already has is a move. So it can clash with a deletion of that parent, and the explanation says "moved".
+- A reference that can't be updated can't be blanked by an update either.
+- A reference that a reinsert copies points to the very same parent, even if that row is restored, or other rows have its name.
 - A name of a node, table, column or row is one word with none of `@ = . :`. A table has to be declared before a reference names it.
 - A text column or an optional reference that an insert leaves out is printed blank.
 - Tables are printed in the order of their declarations, and rows in the byte order of their names. Control characters in a value are printed as U+FFFD.
