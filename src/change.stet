@@ -81,6 +81,20 @@ pub fn Content.value(self, column: Str) -> Value {
   :blank
 }
 
+// Returns a row of the same table and name, which has just these values.
+pub fn Content.with_values(self, values: Map<Text, Value>) -> Content {
+  var content = Content { table: @table, rank: @rank, name: @name }
+  for column, value in values {
+    match value {
+      :blank => {}
+      :text(text) => content.values.push((column, text))
+      :link(link) => content.links.push(link)
+    }
+  }
+
+  content
+}
+
 // What one update put in one column. An inserted value counts as revision 0.
 pub data Assignment { update: ChangeId, column: Text, revision: Size, value: Value }
   where if value is :link(link) { link.column == column } else { true }

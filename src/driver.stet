@@ -32,6 +32,12 @@ pub fn Driver.perform(edit self, step: Step) -> Text? {
       values = values_of(@schema, @cluster.nodes[node], update)
       @cluster.update(node, row, values)
     }
+    :reinsert(node, update) => {
+      row = find_in_history(@schema, @cluster.nodes[node], update.row)
+      check_name_is_free(@cluster.nodes[node], update.row.table, update.row.name)
+      given = values_of(@schema, @cluster.nodes[node], update)
+      _ = @reinsert(node, row, given)
+    }
     :cut(nodes) => @cluster.cut(nodes)
     :heal => @cluster.heal()
     :tick(rounds) => for _ in 0..rounds { @cluster.tick() }
@@ -41,6 +47,41 @@ pub fn Driver.perform(edit self, step: Step) -> Text? {
   }
 
   none
+}
+
+// Inserts a copy of the row, and returns the copy's id.
+fn Driver.reinsert(edit self, node: NodeId, row: ChangeId, given: Map<Text, Value>) -> ChangeId {
+  content = copy_of(@schema, @cluster.nodes[node], row, given)
+  @cluster.insert(node, content)
+}
+
+// Each column has the value that's given, or else the row's winning one.
+fn copy_of(schema: Schema, node: Node, row: ChangeId, given: Map<Text, Value>) -> Content {
+  original = node.history.rows[row].content
+  var values = Map<Text, Value>()
+  for column, _ in schema.tables[original.table].columns {
+    value = given.get(column) else node.history.value(row, column)
+
+    // The copy would either point to a missing row or bring it back.
+    if value is :link(link) and not node.shows(link.parent) {
+      table = node.history.rows[link.parent].content.table
+      parent = report.label(schema, node.history, link.parent)
+      fail Refusal {
+        node: node.id,
+        reason: "it doesn't show {table} {parent}, which is the old row's {column}",
+      }
+    }
+
+    values[column] = value
+  }
+
+  original.with_values(values)
+}
+
+fn check_name_is_free(node: Node, table: Str, name: Str) {
+  if not node.visible_named(table, name).is_empty() {
+    fail Refusal { node: node.id, reason: "it already shows {table} {name}" }
+  }
 }
 
 fn content_of(schema: Schema, node: Node, row: NewRow) -> Content {
@@ -53,10 +94,7 @@ fn content_of(schema: Schema, node: Node, row: NewRow) -> Content {
     }
   }
 
-  if not node.visible_named(row.table, row.name).is_empty() {
-    fail Refusal { node: node.id, reason: "it already shows {row.table} {row.name}" }
-  }
-
+  check_name_is_free(node, row.table, row.name)
   links = row.parents.map(parent => link_to(schema, node, row.table, parent))
   rank = schema.tables[row.table].rank
   Content { table: row.table, rank, name: row.name, links, values: row.values }
@@ -90,11 +128,21 @@ fn link_to(schema: Schema, node: Node, table: Str, parent: Parent) -> Link {
 fn find(schema: Schema, node: Node, row: RowName) -> ChangeId {
   claim if succeeds { node.shows(result) }
 
-  matches = node.visible_named(row.table, row.name).filter(id => row.id is none or row.id == id)
+  pick(schema, node, row, node.visible_named(row.table, row.name), if_missing: "it doesn't show")
+}
+
+// Finds a row that may be hidden or deleted.
+fn find_in_history(schema: Schema, node: Node, row: RowName) -> ChangeId {
+  pick(schema, node, row, node.history.rows_named(row.table, row.name), if_missing: "it has no")
+}
+
+// Returns the one that's meant, among rows that have the name.
+fn pick(schema: Schema, node: Node, row: RowName, named: [ChangeId], if_missing: Str) -> ChangeId {
+  matches = named.filter(id => row.id is none or row.id == id)
   if matches is [only] { return only }
   reason = if matches.is_empty() {
     suffix = row.id.map(id => "@{report.change_name(schema, id)}") else ""
-    "it doesn't show {row.table} {row.name}{suffix}"
+    "{if_missing} {row.table} {row.name}{suffix}"
   } else {
     labels = matches.sorted().map(id => report.label(schema, node.history, id))
     "{row.table} {row.name} could be {labels.join(" or ")}"

@@ -15,13 +15,15 @@ pub data NewRow {
   values: List<(Text, Text)> = [],
 }
 
-// A column that's blanked is among `values`, with an empty text, even if it's a reference.
+// The columns that an update or a reinsert gives. One that's blanked is among `values`, with an
+// empty text, even if it's a reference.
 pub data RowUpdate { row: RowName, parents: List<Parent> = [], values: List<(Text, Text)> = [] }
 
 pub type Action =
   | insert(NodeId, NewRow)
   | delete(NodeId, RowName)
   | update(NodeId, RowUpdate)
+  | reinsert(NodeId, RowUpdate)
   | cut(List<NodeId>)
   | heal
   | tick(Size)
@@ -99,7 +101,7 @@ fn parse_action(schema: Schema, words: [Text]) -> Action {
     ["show", ..] => :show(parse_nodes(schema, words[1..]))
     ["stats"] => :stats
     else => fail Mistake {
-      message: "expected NODE: insert, NODE: delete, NODE: update, cut NODE..., heal, tick [ROUNDS], sync, show [NODE...] or stats",
+      message: "expected NODE: insert, NODE: delete, NODE: update, NODE: reinsert, cut NODE..., heal, tick [ROUNDS], sync, show [NODE...] or stats",
     }
   }
 }
@@ -115,9 +117,12 @@ fn parse_write(schema: Schema, node: NodeId, words: [Text]) -> Action {
     ["insert", table, name, ..] => :insert(node, parse_new_row(schema, table, name, words[3..]))
     ["delete", table, name] => :delete(node, parse_row_name(schema, table, name))
     ["update", table, name, _, ..] => :update(node, parse_update(schema, table, name, words[3..]))
+    ["reinsert", table, name, ..] =>
+      :reinsert(node, parse_update(schema, table, name, words[3..], makes_new_row: true))
     else => fail Mistake {
       message: "expected: NODE: insert TABLE ROW [COLUMN=VALUE...], or NODE: delete TABLE ROW, "
-        + "or NODE: update TABLE ROW COLUMN=VALUE...",
+        + "or NODE: update TABLE ROW COLUMN=VALUE..., "
+        + "or NODE: reinsert TABLE ROW [COLUMN=VALUE...]",
     }
   }
 }
@@ -157,7 +162,13 @@ fn parse_new_row(schema: Schema, table: Str, name: Str, assignments: [Text]) -> 
   row
 }
 
-fn parse_update(schema: Schema, table: Str, name: Str, assignments: [Text]) -> RowUpdate {
+fn parse_update(
+  schema: Schema,
+  table: Str,
+  name: Str,
+  assignments: [Text],
+  makes_new_row: Bool = false,
+) -> RowUpdate {
   claim if succeeds {
     result.row.table == table
       and (every parent in result.parents { is_as_declared(schema, table, parent) })
@@ -171,8 +182,8 @@ fn parse_update(schema: Schema, table: Str, name: Str, assignments: [Text]) -> R
       continue
     }
 
-    // Otherwise two nodes could each move a row below the other's.
-    if schema.table(to.parent_table).rank >= declared.rank {
+    // Otherwise two nodes could each move a row below the other's. A new row has none below it.
+    if not makes_new_row and schema.table(to.parent_table).rank >= declared.rank {
       fail Mistake { message: "{table}.{column} can't be updated, since it leads back to {table}" }
     }
 

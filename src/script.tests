@@ -84,7 +84,9 @@ test "an update sets texts and parents, and blanks texts and optional references
 }
 
 test "a mistake in an update is named" {
-  expect mistake_in("paris: update orders o1").ends_with("NODE: update TABLE ROW COLUMN=VALUE...")
+  expect mistake_in("paris: update orders o1")
+    == "expected: NODE: insert TABLE ROW [COLUMN=VALUE...], or NODE: delete TABLE ROW, "
+      + "or NODE: update TABLE ROW COLUMN=VALUE..., or NODE: reinsert TABLE ROW [COLUMN=VALUE...]"
   expect mistake_in("paris: update people ann city=a") == "there's no table called people"
   expect mistake_in("paris: update customers ann age=3") == "customers has no column called age"
   expect mistake_in("paris: update customers ann city= city=") == "city is given twice"
@@ -92,4 +94,23 @@ test "a mistake in an update is named" {
   expect mistake_in("paris: update orders o1 customer=") == "a row of orders needs customer=ROW"
   expect mistake_in("paris: update orders o1 item=a replaces={each("o2", "")}")
     == "orders.replaces can't be updated, since it leads back to orders"
+}
+
+test "a reinsert needs no columns, and can set or blank a reference that can't be updated" {
+  row = RowName { table: "orders", name: "o1" }
+  o2 = RowName { table: "orders", name: "o2" }
+  parent = Parent { column: "replaces", row: o2, policy: :deletion_wins }
+  expect actions("tokyo: reinsert orders o1") == [:reinsert(1, RowUpdate { row })]
+  expect actions("tokyo: reinsert orders o1 replaces=o2")
+    == [:reinsert(1, RowUpdate { row, parents: [parent] })]
+  expect actions("tokyo: reinsert orders o1 replaces= item=")
+    == [:reinsert(1, RowUpdate { row, values: [("replaces", ""), ("item", "")] })]
+}
+
+test "a mistake in a reinsert is named" {
+  expect mistake_in(each("paris: reinsert orders", "reinsert")).contains("NODE: reinsert")
+  expect mistake_in("paris: reinsert people ann") == "there's no table called people"
+  expect mistake_in("paris: reinsert customers ann age=3") == "customers has no column called age"
+  expect mistake_in("paris: reinsert customers ann city= city=") == "city is given twice"
+  expect mistake_in("paris: reinsert orders o1 customer=") == "a row of orders needs customer=ROW"
 }
