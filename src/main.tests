@@ -58,8 +58,11 @@ test "the offices end up the same, whatever the network does" (faults: Faults, s
 }
 
 fn expect_as_modeled(modeled: ModelScript, arguments: Str) {
-  expect run_command(arguments, input: modeled.lines.join("\n"))
-    == CommandResult { stdout: modeled.printed.join("\n") }
+  expect run_command(arguments, input: modeled.lines.join("\n")) == CommandResult {
+    exit_code: if modeled.refusals.is_empty() { 0 } else { 1 },
+    stdout: modeled.printed.join("\n"),
+    stderr: modeled.refusals.join(""),
+  }
 }
 
 type NodeCount = Int where 1 <= it <= 8
@@ -71,8 +74,9 @@ test "a random script prints just what the model says, whatever the network does
 ) with scenarios {
   arguments =
     "--seed={seed} --loss {faults.loss} --duplication {faults.duplication} --delay {faults.delay}"
-  has_updates = each(false, true)
-  with_tool(() => expect_as_modeled(ModelScript.new(seed, node_count, 30, has_updates), arguments))
+  (has_updates, has_reinserts) = each((false, false), (true, false), (true, true))
+  modeled = ModelScript.new(seed, node_count, 30, has_updates, has_reinserts)
+  with_tool(() => expect_as_modeled(modeled, arguments))
 }
 
 test "long scripts with many clashes print just what the model says" with scenarios {
@@ -113,6 +117,22 @@ test "long scripts with many updates print just what the model says" with scenar
   ] {
     expect printed.count(words) > 20
   }
+}
+
+test "long scripts with many reinserts print just what the model says" with scenarios {
+  has_updates = each(false, true)
+  var accepted = 0, refusals = ""
+  with_tool(
+    () => for seed in 0..30 {
+      modeled = ModelScript.new(seed, 2 + seed % 4, 150, has_updates, has_reinserts: true)
+      expect_as_modeled(modeled, "--seed {seed}")
+      accepted += modeled.lines.count(line => line.contains("reinsert")) - modeled.refusals.size
+      refusals.add(modeled.refusals.join(""))
+    }
+  )
+
+  expect accepted > 100
+  for words in ["already shows", "the old row's"] { expect refusals.count(words) > 20 }
 }
 
 test "each of a row's references has its own policy and its own column" with scenarios {

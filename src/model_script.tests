@@ -26,8 +26,10 @@ data Inserted { table: Int, name: Text, note: Text }
 pub type ModelScript {
   pub readonly lines: List<Text> = [],
   pub readonly printed: List<Text> = [],  // What each `show` prints.
+  pub readonly refusals: List<Text> = [],
   rng: random.Rng,
   has_updates: Bool,
+  has_reinserts: Bool,
   references: List<List<Reference>> = [],  // By table.
   known: List<Set<ChangeId>>,              // By node.
   sides: List<Int>,                        // By node.
@@ -41,10 +43,12 @@ pub fn ModelScript.new(
   node_count: Size,
   step_count: Size,
   has_updates: Bool = false,
+  has_reinserts: Bool = false,
 ) -> ModelScript {
   var script = ModelScript {
     rng: random.new(seed),
     has_updates,
+    has_reinserts,
     known: List.filled(node_count, Set<ChangeId>()),
     sides: List.filled(node_count, 0),
   }
@@ -96,6 +100,11 @@ fn ModelScript.declare(edit self) {
 
 fn ModelScript.add_step(edit self) {
   node = @rng.below(@known.size)
+  if @has_reinserts and @rng.chance(0.2) {
+    @reinsert(node)
+    return
+  }
+
   if @has_updates and @rng.chance(0.5) {
     @update(node)
     return
@@ -182,6 +191,51 @@ fn ModelScript.update(edit self, node: Int) {
   @lines.push("n{node}: update t{table} {@script_name(outcome, row)} {assignments.join(" ")}")
   id = @model.update(node, @known[node], row, cells)
   @known[node].add(id)
+}
+
+// Unlike the other writes, this one may be refused.
+fn ModelScript.reinsert(edit self, node: Int) {
+  outcome = @model.outcome(@known[node])
+  gone = outcome.parents.keys().filter(id => not outcome.visible.has(id))
+  row = @rng.choice(gone.sorted()) else return
+  table = @rows[row].table
+  name = @rows[row].name
+  var note = @note(outcome, row), assignments = List<Text>()
+  if @rng.chance(0.3) {
+    note = if @rng.chance(0.5) { "z{@lines.size}" } else { "" }
+    assignments.push("note={note}")
+  }
+
+  var parents = List<Parent>()
+  for reference in copy @references[table] {
+    if reference.is_optional and @rng.chance(0.2) {
+      assignments.push("{reference.column}=")
+    } else if @rng.chance(0.3)
+        and @rng.choice(@visible_in(outcome, reference.parent_table)) is some(id) {
+      parents.push(reference.to(id))
+      assignments.push("{reference.column}={@script_name(outcome, id)}")
+    } else {
+      parents.append(outcome.parents[row].filter(parent => parent.column == reference.column))
+    }
+  }
+
+  @rng.shuffle(edit assignments)
+  label = @full_name(outcome, row)
+  @lines.push("n{node}: reinsert {label} {assignments.join(" ")}")
+  if @visible_in(outcome, table).any(id => @rows[id].name == name) {
+    @refuse(node, "it already shows t{table} {name}")
+  } else if parents.first_where(parent => not outcome.visible.has(parent.id)) is some(missing) {
+    parent = @full_name(outcome, missing.id)
+    @refuse(node, "it doesn't show {parent}, which is the old row's {missing.column}")
+  } else {
+    id = @model.insert(node, @known[node], parents)
+    @rows[id] = Inserted { table, name, note }
+    @known[node].add(id)
+  }
+}
+
+fn ModelScript.refuse(edit self, node: Int, reason: Str) {
+  @refusals.push("intact: line {@lines.size}: n{node} refused, since {reason}\n")
 }
 
 fn ModelScript.cut(edit self) {
@@ -275,14 +329,17 @@ fn ModelScript.lost_updates(self, outcome: Outcome, row: ChangeId) -> Text {
   text
 }
 
+fn ModelScript.note(self, outcome: Outcome, id: ChangeId) -> Text {
+  updated = @model.updated_cell(outcome.known, id, "note")
+  updated.map(cell => @cell_text(outcome.known, cell)) else @rows[id].note
+}
+
 fn ModelScript.table(self, outcome: Outcome, table: Int) -> Text {
   var heading: List<Text> = ["t{table}", "note"]
   for reference in @references[table] { heading.push(reference.column) }
   var grid: List<List<Text>> = [heading + [""], heading.map(title => "-".repeat(title.size)) + [""]]
   for id in @visible_in(outcome, table) {
-    updated = @model.updated_cell(outcome.known, id, "note")
-    note = updated.map(cell => @cell_text(outcome.known, cell)) else @rows[id].note
-    var cells: List<Text> = [@name_among(outcome.known, id), note]
+    var cells: List<Text> = [@name_among(outcome.known, id), @note(outcome, id)]
     for reference in @references[table] {
       parent = outcome.parents[id].first_where(parent => parent.column == reference.column)
       cells.push(parent.map(found => @name_among(outcome.known, found.id)) else "")
