@@ -81,10 +81,31 @@ pub fn Content.value(self, column: Str) -> Value {
   :blank
 }
 
+pub spec fn has_links_in_place(values: Map<Text, Value>) -> Bool {
+  every column, value in values {
+    if value is :link(link) { link.column == column }
+  }
+}
+
 // Returns a row of the same table and name, which has just these values.
 pub fn Content.with_values(self, values: Map<Text, Value>) -> Content {
+  proved require has_links_in_place(values)
+  claim result.table == @table and result.name == @name
+  claim every column, value in values { result.value(column) == value }
+  claim every link in result.links { values.get(link.column) == Value.link(link) }
+
   var content = Content { table: @table, rank: @rank, name: @name }
   for column, value in values {
+    invariant every link in content.links { values.get(link.column) == Value.link(link) }
+    invariant every pair in content.values { values.get(pair.0) == Value.text(pair.1) }
+    invariant every key, done in values {
+      _rest.has(key) or match done {
+        :blank => true
+        :text(text) => content.values.has((key, text))
+        :link(link) => content.links.has(link)
+      }
+    }
+
     match value {
       :blank => {}
       :text(text) => content.values.push((column, text))

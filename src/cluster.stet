@@ -6,7 +6,7 @@ import ./history {
   have_same_values, holds, is_in_order_for, keeps_every_change, names_row, takes_only,
 }
 import ./network { Envelope, Faults, Network }
-import ./node { Node, is_next_stamp, shows_the_parents }
+import ./node { Node, gains_only, is_next_stamp, shows_the_parents }
 
 part proofs/cluster
 
@@ -48,7 +48,7 @@ pub fn Cluster.new(node_count: Size, faults: Faults, seed: Int) -> Cluster {
 pub fn Cluster.insert(edit self, node: NodeId, take content: Content) -> ChangeId {
   proved require node < @nodes.size
     and every link in content.links { @nodes[node].shows(link.parent) }
-  claim @nodes[node].shows(result)
+  claim gains_only(old @nodes[node], result, @nodes[node])
   claim @nodes[node].history.rows.get(result) is some(row) and row.content == old content
 
   id = @nodes[node].insert(content)

@@ -1,8 +1,8 @@
 // Carries out a script's steps on a cluster.
-import ./change { ChangeId, Content, Link, NodeId, Value }
+import ./change { ChangeId, Content, Link, NodeId, Value, has_links_in_place }
 import ./cluster { Cluster }
 import ./network { Faults }
-import ./node { Node, shows_the_parents }
+import ./node { Node, gains_only, shows_the_parents }
 import ./report
 import ./schema { Schema }
 import ./script { NewRow, Parent, RowName, RowUpdate, Step }
@@ -49,17 +49,67 @@ pub fn Driver.perform(edit self, step: Step) -> Text? {
   none
 }
 
+// The content has the row's table and name. Each column has the value that's given, or else the
+// row's winning one.
+spec fn is_copy(
+  schema: Schema,
+  node: Node,
+  row: ChangeId,
+  given: Map<Text, Value>,
+  content: Content,
+) -> Bool {
+  node.history.rows.get(row) is some(original)
+    and content.table == original.content.table
+    and content.name == original.content.name
+    and schema.tables.get(content.table) is some(declared)
+    and every column, _ in declared.columns {
+      content.value(column) == (given.get(column) else node.history.value(row, column))
+    }
+}
+
+// A reference that isn't given points to a row that the node doesn't show.
+spec fn lacks_a_parent(node: Node, row: ChangeId, given: Map<Text, Value>) -> Bool {
+  any link in node.history.links(row) { not given.has(link.column) and not node.shows(link.parent) }
+}
+
 // Inserts a copy of the row, and returns the copy's id.
 fn Driver.reinsert(edit self, node: NodeId, row: ChangeId, given: Map<Text, Value>) -> ChangeId {
+  proved require node < @cluster.nodes.size
+  proved require shows_the_parents(@cluster.nodes[node], given) and has_links_in_place(given)
+
+  // The copy shows at once, and nothing else alters.
+  claim if succeeds {
+    gains_only(old @cluster.nodes[node], result, @cluster.nodes[node])
+      and @cluster.nodes[node].history.rows.get(result) is some(made)
+      and is_copy(@schema, old @cluster.nodes[node], row, given, made.content)
+  }
+
+  claim if fails {
+    identical(self, old self) and lacks_a_parent(@cluster.nodes[node], row, given)
+  }
+
   content = copy_of(@schema, @cluster.nodes[node], row, given)
   @cluster.insert(node, content)
 }
 
-// Each column has the value that's given, or else the row's winning one.
 fn copy_of(schema: Schema, node: Node, row: ChangeId, given: Map<Text, Value>) -> Content {
+  proved require shows_the_parents(node, given) and has_links_in_place(given)
+  claim if succeeds {
+    is_copy(schema, node, row, given, result)
+      and every link in result.links { node.shows(link.parent) }
+  }
+
+  claim if fails { lacks_a_parent(node, row, given) }
+
   original = node.history.rows[row].content
+  columns = schema.tables[original.table].columns
   var values = Map<Text, Value>()
-  for column, _ in schema.tables[original.table].columns {
+  for column, _ in columns {
+    invariant shows_the_parents(node, values) and has_links_in_place(values)
+    invariant every done, _ in columns {
+      _rest.has(done) or values.get(done) == (given.get(done) else node.history.value(row, done))
+    }
+
     value = given.get(column) else node.history.value(row, column)
 
     // The copy would either point to a missing row or bring it back.
@@ -101,7 +151,9 @@ fn content_of(schema: Schema, node: Node, row: NewRow) -> Content {
 }
 
 fn values_of(schema: Schema, node: Node, update: RowUpdate) -> Map<Text, Value> {
-  claim if succeeds { shows_the_parents(node, result) }
+  claim if succeeds {
+    shows_the_parents(node, result) and has_links_in_place(result)
+  }
 
   var values = Map<Text, Value>()
   for (column, text) in update.values {

@@ -63,14 +63,25 @@ fn Node.next_stamp(self) -> Stamp {
   Stamp { id: @history.version.next_id(@id), seen: @history.version }
 }
 
+// The row is new, and is shown with the values that it was inserted with. No other row has come,
+// gone or been freed, and no other value has altered.
+pub spec fn gains_only(before: Node, row: ChangeId, after: Node) -> Bool {
+  not before.history.rows.has(row)
+    and after.history.rows.get(row) is some(made)
+    and (every column: Text {
+      after.history.value(row, column) == made.content.value(column)
+    })
+    and (every id: ChangeId { after.shows(id) == (id == row or before.shows(id)) })
+    and identical(after.view.hidden, before.view.hidden)
+    and have_same_values(before.history, after.history)
+}
+
 pub fn Node.insert(edit self, take content: Content) -> ChangeId {
   proved require every link in content.links { @shows(link.parent) }
   require every link in content.links { @rank(link.parent) <= content.rank }
 
-  // The row is new and is visible at once, and no other row comes or goes.
-  claim not (old self).history.rows.has(result)
+  claim gains_only(old self, result, self)
   claim @history.rows.get(result) is some(row) and row.content == old content
-  claim every id: ChangeId { @shows(id) == (id == result or (old self).shows(id)) }
 
   // It's the only change that's made, and it records just what the node knew.
   claim @history.rows.get(result) is some(row)
