@@ -52,6 +52,7 @@ Declarations come first. Words are quoted as in a shell, and `#` starts a commen
 | `NODE: insert TABLE ROW [COLUMN=VALUE...]` | Inserts a row. The node has to show its parents, and no row of that name in that table. |
 | `NODE: update TABLE ROW COLUMN=VALUE...` | Sets some of a row's columns, as one change. `COLUMN=` blanks a text or an optional reference. The node has to show the row and each new parent. |
 | `NODE: delete TABLE ROW` | Deletes a row, and every row below it that the node shows. |
+| `NODE: reinsert TABLE ROW [COLUMN=VALUE...]` | Inserts a copy of a hidden or deleted row. See below. |
 | `cut NODE...` | These nodes now reach each other and nobody else. |
 | `heal` | Ends every cut. |
 | `tick [ROUNDS]` | Runs the network for a round, or several. A change needs at least two to reach another node. |
@@ -61,9 +62,21 @@ Declarations come first. Words are quoted as in a shell, and `#` starts a commen
 
 Changes only travel during `tick` and `sync`. Each insert makes a row of its own, so if two rows have had one name, each is printed with the change that made it, as in `ann@paris.1`. A script can name a row that way too.
 
-A reference can't be updated if its parent table is its own table, or leads back to it through references, since two nodes could then move rows into a circle. A script that tries is a bad script.
+A reference can't be updated if its parent table is its own table, or leads back to it through references, since two nodes could then move rows into a circle. A script that tries is a bad script. A reinsert can give it a new value, since it makes a new row.
 
 The exit code is 1 if a node refused a write, which is reported while the run goes on. It's 2 for a bad option or script, before any step runs, and 3 if output was lost.
+
+## Reinserting a row
+`reinsert` makes a new row with the name of a hidden or deleted one, and a copy of each column's winning value. Columns that are given replace the copied ones, and `COLUMN=` blanks a text or an optional reference. So if `o1` was hidden because its customer was deleted, this gives its values to an order of `ann`'s:
+
+    paris: reinsert orders o1 customer=ann
+
+From then on it's an ordinary insert. The old row stays as it was and keeps its children, and changes to it don't reach the new row. If it comes back, both are shown.
+
+The node refuses if:
+- It has no such row, or several rows have had that name. It then lists them, so that you can pick one, as in `o1@tokyo.1`.
+- It already shows a row of that name in that table.
+- A parent that's given is ambiguous, or it doesn't show one of the new row's parents, whether that's given or copied. For a copied one it names the column, so that you can give another parent, or blank it if it's optional.
 
 ## Which value wins
 Each column is settled separately. Its inserted value has revision 0, and an update's revision is one more than that of the value that its node showed, even if the value is the same. The highest revision wins, and a tie goes to the node that was declared first.
@@ -91,7 +104,8 @@ Of every node, after any inserts, updates, deletions and merges:
 - No visible row points to a row that's missing, deleted without being restored, or hidden.
 - The visible and hidden rows are exactly those that the three rules above give. So a restored parent has its ancestors, and a deleted row that no visible row needs stays deleted.
 - Two nodes with the same changes have the same visible rows, hidden rows and values, in whatever order the changes came.
-- A node's own insert is visible at once, and no other row comes or goes. Its own deletion removes the row at once and makes none appear, and any other row that goes has lost a parent or had been restored.
+- A node's own insert is visible at once with its values. No other row comes, goes, is hidden or is freed, and no other value alters.
+- A node's own deletion removes the row at once and makes none appear, and any other row that goes has lost a parent or had been restored.
 - An updated column's winner has the highest revision, and is from the first node among those that have it. A row's parents are just the winning values of its references.
 - A node's own update shows at once, with the next revision, and alters no other value. No row appears, and only restored rows that are no longer needed go.
 - Each updated value is shown, was replaced or deleted by a node that knew of it, or is listed as lost. Only lost ones are listed.
@@ -105,7 +119,9 @@ Of any number of nodes, whatever the network loses, repeats, delays or cuts:
 - When a `sync` ends, nodes that the network connects have the same changes, and the same values and visible and hidden rows.
 
 Of a script's writes:
-- Each reference is read with the policy that's declared for its column, and an inserted row's links get those same columns and policies.
+- Each reference is read with the policy that's declared for its column, and an `insert` step's links get those same columns and policies.
+- A reinserted row shows at once, with the old row's table and name. Each declared column has the value that's given, or else the old row's winning one. No other row comes, goes, is hidden or is freed, and no other value alters. Finding the old row and reading the given values are only tested.
+- Once a reinsert's row and given parents are found and its name is free, it's only refused if it would copy a parent that the node doesn't show. That refusal changes nothing.
 
 The proofs rely on rows never pointing to each other in a circle. That's proved from the ranks that src/schema.stet gives the tables. That a write respects those ranks is checked on every call, and the ranking itself is only tested.
 
@@ -114,6 +130,6 @@ Random runs on three to nine nodes are compared with an independent model after 
 - That messages do get sent and delivered, so that a `sync` ends, and which nodes a cut separates. The largest test has forty nodes.
 - That no reason is false or printed twice, how a child came to need its parent, and the order of the reasons.
 - That a lost update is listed once, in order and with the right ending.
-- The rest of reading and running a script: that a declaration is read rightly, that no reference is dropped, that an update's values and policies reach its node, that a name finds the right row, and that each step does what it says.
+- The rest of reading and running a script: that a declaration is read rightly, that no reference is dropped, that the values and policies that an update or a reinsert gives reach its node, that a name finds the right row, that a name that's shown is refused, and that each step does what it says.
 - The printed text. The proofs stop at a node's rows, values and lists of reasons and lost updates, and say nothing of what `show` makes of them.
-- That a small step stays quick among 300,000 rows, and an update among 100,000 children, restored ancestors or earlier updates.
+- That a small step stays quick among 300,000 rows, an update among 100,000 children, restored ancestors or earlier updates, and a reinsert among 100,000 hidden rows.
