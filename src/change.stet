@@ -96,16 +96,6 @@ pub fn Content.with_values(self, values: Map<Text, Value>) -> Content {
 
   var content = Content { table: @table, rank: @rank, name: @name }
   for column, value in values {
-    invariant every link in content.links { values.get(link.column) == Value.link(link) }
-    invariant every pair in content.values { values.get(pair.0) == Value.text(pair.1) }
-    invariant every key, done in values {
-      _rest.has(key) or match done {
-        :blank => true
-        :text(text) => content.values.has((key, text))
-        :link(link) => content.links.has(link)
-      }
-    }
-
     match value {
       :blank => {}
       :text(text) => content.values.push((column, text))

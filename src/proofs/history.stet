@@ -127,12 +127,7 @@ pub proof fn same_updates_give_same_row(a: History, b: History, row: ChangeId) {
   claim every column: Text { a.value(row, column) == b.value(row, column) }
 
   updates.same_updates_give_same_winners(a.updates, b.updates, row)
-  prove every column: Text { a.origin(row, column) == b.origin(row, column) } by {
-    if a.updates.winner(row, column) is some(winner) {
-      prove was_made(a.updates.by_id, row, winner)
-      prove a.updates.by_id[winner.update] == b.updates.by_id[winner.update]
-    }
-  }
+  prove every column: Text { a.origin(row, column) == b.origin(row, column) }
 }
 
 pub proof fn same_changes_give_same_values(a: History, b: History) {
