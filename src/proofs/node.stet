@@ -11,6 +11,10 @@ proof fn insert_takes_effect(node: Node, row: Row, after: History, now: View) {
   }
 
   claim follows_the_rules(after, now) and has_references_intact(after, now)
+  claim have_same_values(node.history, after)
+  claim every column: Text {
+    after.value(row.stamp.id, column) == row.content.value(column)
+  }
 
   new = row.stamp.id
   prove every id, _ in node.history.rows { history.have_same_links(node.history, after, id) } by {
