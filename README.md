@@ -106,30 +106,31 @@ Of every node, after any inserts, updates, deletions and merges:
 - Two nodes with the same changes have the same visible rows, hidden rows and values, in whatever order the changes came.
 - A node's own insert is visible at once with its values. No other row comes, goes, is hidden or is freed, and no other value alters.
 - A node's own deletion removes the row at once and makes none appear, and any other row that goes has lost a parent or had been restored.
-- An updated column's winner has the highest revision, and is from the first node among those that have it. A row's parents are just the winning values of its references.
+- In an updated column the highest revision wins, and a tie goes to the first node. A row's parents are just the winning values of its references.
 - A node's own update shows at once, with the next revision, and alters no other value. No row appears, and only restored rows that are no longer needed go.
 - Each updated value is shown, was replaced or deleted by a node that knew of it, or is listed as lost. Only lost ones are listed.
-- Each write makes one change, which the node can always take in. It records just the changes that the node had, and clashes are judged by that record. A deletion lists just the rows that the node showed, from its target down.
+- Each write makes one change, which records exactly what its node knew of. Clashes are judged by that record.
+- A deletion covers its row and the rows below it that the node showed, and no others.
 - A node never loses or alters a change that it has taken in.
-- Just the restored and hidden rows have a list of reasons, and no reason is left out. For a restored row, it names each of its deletions and each visible child. For a hidden row, it names each clash that it lost, each hidden parent and each of its own deletions.
+- Every restored or hidden row has a list of reasons, and no other row does. A restored row's list names each of its deletions and each visible child. A hidden row's names each clash that it lost, each hidden parent and each of its own deletions.
 
 Of any number of nodes, whatever the network loses, repeats, delays or cuts:
 - Every node's copy of a change is just as its author made it.
-- A node's questions go to each of its peers in turn. A peer that gets one makes a reply with all of its changes that the asker lacked, if there are any. A node takes in the whole of every reply that it's handed, however late.
+- A node asks each of the others in turn for news. A reply has every change that the other node had and the asker lacked, and the asker takes in all of it, however late it comes.
 - When a `sync` ends, nodes that the network connects have the same changes, and the same values and visible and hidden rows.
 
-Of a script's writes:
-- Each reference is read with the policy that's declared for its column, and an `insert` step's links get those same columns and policies.
-- A reinserted row shows at once, with the old row's table and name. Each declared column has the value that's given, or else the old row's winning one. No other row comes, goes, is hidden or is freed, and no other value alters. Finding the old row and reading the given values are only tested.
+Of a script's writes, though it's only tested that a step finds the right rows and passes on the values that you typed:
+- Each reference that an `insert` gives has the policy that's declared for its column. For one that an `update` or a `reinsert` gives, that's proved only as far as reading the line.
+- A reinserted row shows at once, with the old row's table and name. Each declared column has the value that's given, or else the old row's winning one. No other row comes, goes, is hidden or is freed, and no other value alters.
 - Once a reinsert's row and given parents are found and its name is free, it's only refused if it would copy a parent that the node doesn't show. That refusal changes nothing.
 
-The proofs rely on rows never pointing to each other in a circle. That's proved from the ranks that src/schema.stet gives the tables. That a write respects those ranks is checked on every call, and the ranking itself is only tested.
+The proofs rely on rows never pointing to each other in a circle. To ensure that, src/schema.stet ranks the tables, parents first, and every write is checked against the ranks as it runs. It's proved that writes which pass can't make a circle. The ranking itself is only tested.
 
 ## What's only tested
 Random runs on three to nine nodes are compared with an independent model after each step. Random scripts on one to eight nodes, with mixed policies, are run through the command, and must print exactly what the model says. Those, the examples and the scripts in test/ are all that check:
 - That messages do get sent and delivered, so that a `sync` ends, and which nodes a cut separates. The largest test has forty nodes.
 - That no reason is false or printed twice, how a child came to need its parent, and the order of the reasons.
 - That a lost update is listed once, in order and with the right ending.
-- The rest of reading and running a script: that a declaration is read rightly, that no reference is dropped, that the values and policies that an update or a reinsert gives reach its node, that a name finds the right row, that a name that's shown is refused, and that each step does what it says.
+- The rest of reading and running a script: that a declaration is read rightly, that no reference is dropped, that a name that's shown is refused, and that each step does what it says.
 - The printed text. The proofs stop at a node's rows, values and lists of reasons and lost updates, and say nothing of what `show` makes of them.
 - That a small step stays quick among 300,000 rows, an update among 100,000 children, restored ancestors or earlier updates, and a reinsert among 100,000 hidden rows.
