@@ -1,7 +1,7 @@
 # Notes
 
 ## Open questions about the spec
-- **What should a reinsert do if a reference that it would copy points to a parent that the node doesn't show?** The ticket only refuses a parent that's *given*. We refuse this too (exit 1), even for an optional reference, and name the column, so that the user can give another parent or blank it. Copying it would break rule 1, and restoring the parent, blanking the reference or using a newer row of the parent's name would break rule 10 or 11.
+None.
 
 ## Rules that must always hold
 1. No row that I can see points to a row that I can't, however rows are moved.
@@ -15,6 +15,7 @@
 9. My own update shows at once, and alters no other value. No row appears, and only restored rows that are no longer needed go.
 10. A reinserted row shows at once, with the old row's values in every column that I didn't give.
 11. Reinserting alters no other value, and no other row comes or goes.
+12. A reinsert that would copy a parent that the node doesn't show is refused, even for an optional reference.
 
 ## Other rules
 - A restored parent brings back its ancestors even across a `deletion-wins` reference, since a policy only settles a clash with a *new* child. If the parent is itself a new child that lost, it can't be restored, and all below it are hidden.
