@@ -1079,3 +1079,40 @@ test "a parent whose name is shared can be copied, but not given by that name" w
       == "intact: line 12: paris refused, since customers bob could be bob@paris.2 or bob@tokyo.1\n"
   })
 }
+
+test "a line that would lose typed text is a bad script" with scenarios {
+  (line, problem) = each(
+    (`a: insert t r x=O'Brien y=L'Isle`, "quotes enclose only part of a value"),
+    (`a: update t r0 x=C:\temp\new`, "a backslash is outside quotes"),
+    (`a: insert t r x=Apt #4 y=1`, "a # begins a word and has no blank after it"),
+  )
+  input = "nodes a\ntable t x y\nshow\na: insert t r0\n{line}\n"
+  stderr = "intact: line 5: {problem}, so put the whole value in quotes\n"
+  with_tool(() => expect run_command("", input: input) == CommandResult { exit_code: 2, stderr })
+}
+
+test "quoted values and comments may have any marks" with scenarios {
+  input = """
+    #it's all accepted
+    nodes a
+    table t x y  # a comment's quote, \\ and #4 are left alone
+    a: insert t r1 x="O'Brien" y='C:\\temp\\new'
+    a: insert t r2 "x=Apt #4" y=#4 #
+    a: insert t r3 x='it'"'"'s' y="5\\" nail"
+    a: insert t "o'neil" x=a=b y=""
+    """
+
+  stdout = """
+    == Line 7: a ==
+
+    t       x        y
+    -       -        -
+    o'neil  a=b
+    r1      O'Brien  C:\\temp\\new
+    r2      Apt #4   #4
+    r3      it's     5" nail
+
+    """
+
+  with_tool(() => expect run_command("", input: input) == CommandResult { stdout })
+}
