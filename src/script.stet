@@ -2,6 +2,7 @@
 import shlex
 import ./change { ChangeId, NodeId, Policy }
 import ./schema { Mistake, Schema, check_name }
+import ./words { split_words }
 
 // A row as a script names it: `ann`, or `ann@paris.1` if it matters which insert made it.
 pub data RowName { table: Text, name: Text, id: ChangeId? = none }
@@ -63,8 +64,7 @@ pub fn parse(text: Str) -> Script {
 fn show_all(schema: Schema) -> Action { :show(List.filled_by(schema.nodes.size, id => NodeId(id))) }
 
 fn Script.add_line(edit self, line: Str, line_number: Int) {
-  words = shlex.split(line, skip_comments: true)
-    else fail Mistake { message: "a quote isn't closed, or the line ends with a backslash" }
+  words = split_words(line)
   keyword = words.first() else return
   if keyword is "nodes" | "table" | "reference" and not @steps.is_empty() {
     fail Mistake { message: "declarations must come before the first step" }

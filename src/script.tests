@@ -114,3 +114,29 @@ test "a mistake in a reinsert is named" {
   expect mistake_in("paris: reinsert customers ann city= city=") == "city is given twice"
   expect mistake_in("paris: reinsert orders o1 customer=") == "a row of orders needs customer=ROW"
 }
+
+// Returns the values that an insert, an update or a reinsert gives, or none for a bad script.
+fn values_in(verb: Str, assignments: Str) -> List<(Text, Text)>? {
+  script = parse("nodes a\ntable t x y\na: {verb} t r {assignments}") catch _ { return none }
+  match script.steps[0].action {
+    :insert(_, row) => row.values
+    :update(_, update) | :reinsert(_, update) => update.values
+    else => panic("the step is a write")
+  }
+}
+
+// This leaves out the values that README.md says have to be quoted: those that begin with a quote,
+// end with a blank or have a # between blanks.
+test "a value is stored as it was typed or refused, and is never refused in quotes" {
+  verb = each("insert", "update", "reinsert")
+  pieces: List<Text> = ["", "é", "'", "\"", "\\", "#", " #4", " é", "=", "$"]
+  endings = pieces.flat_map(first => pieces.map(second => first + second))
+  for x in endings.map(ending => "O{ending}") {
+    for y in endings.map(ending => "L{ending}") {
+      typed: List<(Text, Text)> = [("x", x), ("y", y)]
+      if values_in(verb, "x={x} y={y}") is some(stored) { expect stored == typed }
+      escaped = y.replace(`\`, `\\`).replace(`"`, `\"`)
+      expect values_in(verb, "x='{x.replace("'", `'"'"'`)}' \"y={escaped}\"") == typed
+    }
+  }
+}
