@@ -42,7 +42,7 @@ That prints:
       orders o2 needs it, since tokyo added that row meanwhile, and orders.customer is child-wins
 
 ## Scripts
-Declarations come first. Words are quoted as in a shell, and `#` starts a comment.
+Declarations come first. Quotes and comments are described below.
 
 | Line | What it does |
 |-|-|
@@ -65,6 +65,22 @@ Changes only travel during `tick` and `sync`. Each insert makes a row of its own
 A reference can't be updated if its parent table is its own table, or leads back to it through references, since two nodes could then move rows into a circle. A script that tries is a bad script. A reinsert can give it a new value, since it makes a new row.
 
 The exit code is 1 if a node refused a write, which is reported while the run goes on. It's 2 for a bad option or script, before any step runs, and 3 if output was lost.
+
+## Quotes and comments
+Blanks, which are spaces and tabs, separate words. Put a value in quotes if it has a blank, a quote or a backslash:
+
+    paris: insert customers ann name="O'Brien" folder='C:\temp\new' "street=Apt #4"  # a comment
+
+- Quotes must enclose a whole word, or all that follows its first `=`. Several pairs in a row join, as in `'it'"'"'s'`. Any other quote is a mistake, and so is a backslash outside quotes.
+- Between single quotes, everything is kept. Between double quotes, a backslash is dropped if `"`, `\`, `$` or a backtick follows it, and that character is kept. Any other backslash stays.
+- A line whose first word begins with an unquoted `#` is a comment. Later in a line, an unquoted `#` that begins a word starts a comment if a blank or the line's end follows it, and is otherwise a mistake. Inside a word, as in `x=#4`, it's ordinary text.
+
+Each mistake makes a bad script, whose message gives the line and says to put the whole value in quotes.
+
+These rules can't catch a slip that reads as something else:
+- `x=Apt # 4` still has a comment, so x is `Apt` and the rest of the line is ignored.
+- In `x='tis y=dogs'`, the apostrophes are a pair of quotes, so x is `tis y=dogs`.
+- `x="\\server"` has an escape, so x is `\server`. Single quotes would keep both backslashes.
 
 ## Reinserting a row
 `reinsert` makes a new row with the name of a hidden or deleted one, and a copy of each column's winning value. Columns that are given replace the copied ones, and `COLUMN=` blanks a text or an optional reference. So if `o1` was hidden because its customer was deleted, this gives its values to an order of `ann`'s:
@@ -131,6 +147,7 @@ Random runs on three to nine nodes are compared with an independent model after 
 - That messages do get sent and delivered, so that a `sync` ends, and which nodes a cut separates. The largest test has forty nodes.
 - That no reason is false or printed twice, how a child came to need its parent, and the order of the reasons.
 - That a lost update is listed once, in order and with the right ending.
+- That a value is stored as it was typed, or else the script is refused. Every line of up to five awkward characters, and random longer ones, are compared with a grammar of the rules for quotes and comments.
 - The rest of reading and running a script: that a declaration is read rightly, that no reference is dropped, that a name that's shown is refused, and that each step does what it says.
 - The printed text. The proofs stop at a node's rows, values and lists of reasons and lost updates, and say nothing of what `show` makes of them.
 - That a small step stays quick among 300,000 rows, an update among 100,000 children, restored ancestors or earlier updates, and a reinsert among 100,000 hidden rows.
