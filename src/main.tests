@@ -1116,3 +1116,14 @@ test "quoted values and comments may have any marks" with scenarios {
 
   with_tool(() => expect run_command("", input: input) == CommandResult { stdout })
 }
+
+test "a lone carriage return ends a line" with scenarios {
+  input = "nodes a b\rtable t x\r\n# a note\ra: insert t r x=1\r\rsync\nshow\ra: delete t gone\r"
+  with_tool(
+    () => expect run_command("", input: input) == CommandResult {
+      exit_code: 1,
+      stdout: "== Line 7: a, b ==\n\nt  x\n-  -\nr  1\n",
+      stderr: "intact: line 8: a refused, since it doesn't show t gone\n",
+    }
+  )
+}
