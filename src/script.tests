@@ -140,3 +140,39 @@ test "a value is stored as it was typed or refused, and is never refused in quot
     }
   }
 }
+
+fn parse_or_mistake(text: Str) -> (Script?, BadLine?) {
+  script = parse(text) catch bad { return (none, bad) }
+  (script, none)
+}
+
+table LineEnding | text: Str {
+  lf             | "\n"
+  crlf           | "\r\n"
+  cr             | "\r"
+}
+
+table SampleLine | text: Str {
+  empty          | ""
+  comment        | "# a note"
+  more_nodes     | "nodes b"
+  write          | "a: insert t r x=1  # a note"
+  sync           | "sync"
+  open_quote     | "a: insert t r x='1"
+  close_quote    | "2'"
+}
+
+test "a script is read alike, with the same line numbers, however each of its lines ends" (
+  lines: List<(LineEnding, SampleLine)>,
+) {
+  start = each("", "\u{feff}") + "nodes a\ntable t x"
+  var mixed = copy start, plain = copy start
+  for (ending, line) in lines {
+    // An LF straight after a CR would be part of the same ending.
+    mixed.add(if mixed.ends_with("\r") and ending is :lf { "\r\n" } else { ending.text })
+    mixed.add(line.text)
+    plain.add("\n{line.text}")
+    expect parse_or_mistake(mixed) == parse_or_mistake(plain)
+    expect parse_or_mistake(plain.replace("\n", ending.text)) == parse_or_mistake(plain)
+  }
+}
