@@ -42,7 +42,7 @@ That prints:
       orders o2 needs it, since tokyo added that row meanwhile, and orders.customer is child-wins
 
 ## Scripts
-Declarations come first. Quotes and comments are described below.
+Declarations come first. LF, CRLF and a lone CR each end one line, even inside quotes. Quotes and comments are described below.
 
 | Line | What it does |
 |-|-|
@@ -148,6 +148,7 @@ Random runs on three to nine nodes are compared with an independent model after 
 - That no reason is false or printed twice, how a child came to need its parent, and the order of the reasons.
 - That a lost update is listed once, in order and with the right ending.
 - That a value is stored as it was typed, or else the script is refused. Every line of up to five awkward characters, and random longer ones, are compared with a grammar of the rules for quotes and comments.
+- That a script is read alike with any of the three line endings.
 - The rest of reading and running a script: that a declaration is read rightly, that no reference is dropped, that a name that's shown is refused, and that each step does what it says.
 - The printed text. The proofs stop at a node's rows, values and lists of reasons and lost updates, and say nothing of what `show` makes of them.
 - That a small step stays quick among 300,000 rows, an update among 100,000 children, restored ancestors or earlier updates, and a reinsert among 100,000 hidden rows.

@@ -41,7 +41,8 @@ pub data BadLine { line_number: Int, message: Text }
 // A script that has no `show` gets one at its end.
 pub fn parse(text: Str) -> Script {
   var script = Script { schema: Schema.new() }
-  lines = text.lines()
+  with_line_feeds = text.replace("\r\n", "\n").replace("\r", "\n")
+  lines = with_line_feeds.lines()
   for index, line in lines {
     line_number = index + 1
     script.add_line(line, line_number) catch mistake {

@@ -3,8 +3,8 @@
 import scan { Scanner }
 import ./schema { Mistake }
 
-const blanks = ascii_set(" \t\r")
-const ends_unquoted_text = ascii_set(" \t\r'\"\\")
+const blanks = ascii_set(" \t")
+const ends_unquoted_text = ascii_set(" \t'\"\\")
 const ends_double_quoted_text = ascii_set("\"\\")
 const escapable: List<Text> = ["\"", "\\", "$", "`"]
 
