@@ -1127,3 +1127,46 @@ test "a lone carriage return ends a line" with scenarios {
     }
   )
 }
+
+test "an insert can blank an optional reference" with scenarios {
+  input = """
+    nodes a
+    table teams
+    table staff role
+    reference staff.team -> teams deletion-wins optional
+    reference staff.boss -> staff child-wins optional
+    a: insert teams red
+    a: insert staff eve role=chief team=red boss=
+    a: insert staff bob role= team="" boss=eve
+    show
+    a: update staff bob team=red
+    a: delete staff eve
+    show
+    """
+
+  stdout = """
+    == Line 9: a ==
+
+    teams
+    -----
+    red
+
+    staff  role   team  boss
+    -----  ----   ----  ----
+    bob                 eve
+    eve    chief  red
+
+    == Line 12: a ==
+
+    teams
+    -----
+    red
+
+    staff  role  team  boss
+    -----  ----  ----  ----
+    (no rows)
+
+    """
+
+  with_tool(() => expect run_command("", input: input) == CommandResult { stdout })
+}
