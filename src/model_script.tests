@@ -135,7 +135,11 @@ fn ModelScript.insert(edit self, node: Int) {
   var assignments: List<Text> = if note.is_empty() { [] } else { ["note={note}"] }
   var parents = List<Parent>()
   for reference in copy @references[table] {
-    if reference.is_optional and @rng.chance(0.3) { continue }
+    if reference.is_optional and @rng.chance(0.3) {
+      if @rng.chance(0.5) { assignments.push("{reference.column}=") }
+      continue
+    }
+
     candidates = @visible_in(outcome, reference.parent_table)
     if @rng.choice(candidates) is some(id) {
       parents.push(reference.to(id))

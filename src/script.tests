@@ -176,3 +176,16 @@ test "a script is read alike, with the same line numbers, however each of its li
     expect parse_or_mistake(plain.replace("\n", ending.text)) == parse_or_mistake(plain)
   }
 }
+
+test "in an insert, a blank reference is the same as one that's left out" {
+  var declared = "nodes a\ntable t note\n", blanked = "", left_out = ""
+  for column in ["x", "y", "z"] {
+    declared.add("reference t.{column} -> t child-wins {each("optional", "")}\n")
+    value = each("", "''", "\"\"", "parent")
+    blanked.add(" {column}={value}")
+    if value == "parent" { left_out.add(" {column}={value}") }
+  }
+
+  expect parse_or_mistake("{declared}a: insert t r note=1{blanked}")
+    == parse_or_mistake("{declared}a: insert t r note=1{left_out}")
+}
