@@ -18,6 +18,7 @@ None.
 12. A reinsert that would copy a parent that the node doesn't show is refused, even for an optional reference.
 13. A script is either refused before any step runs, or each value is stored as I typed it, apart from its enclosing quotes and the escapes inside them.
 14. A script gives the same output, line numbers and exit code, whichever of the three line endings it uses.
+15. Leaving an optional reference out of an insert is the same as giving it blank.
 
 ## Other rules
 - A restored parent brings back its ancestors even across a `deletion-wins` reference, since a policy only settles a clash with a *new* child. If the parent is itself a new child that lost, it can't be restored, and all below it are hidden.

@@ -49,7 +49,7 @@ Declarations come first. LF, CRLF and a lone CR each end one line, even inside q
 | `nodes NAME...` | Declares nodes. |
 | `table NAME [COLUMN...]` | Declares a table and its text columns. Each row also has a name. |
 | `reference TABLE.COLUMN -> TABLE POLICY [optional]` | Adds a column that points to a row. POLICY is `child-wins` or `deletion-wins`. A table may point to itself, and may have several references. |
-| `NODE: insert TABLE ROW [COLUMN=VALUE...]` | Inserts a row. The node has to show its parents, and no row of that name in that table. |
+| `NODE: insert TABLE ROW [COLUMN=VALUE...]` | Inserts a row. `COLUMN=` is the same as leaving the column out. The node has to show its parents, and no row of that name in that table. |
 | `NODE: update TABLE ROW COLUMN=VALUE...` | Sets some of a row's columns, as one change. `COLUMN=` blanks a text or an optional reference. The node has to show the row and each new parent. |
 | `NODE: delete TABLE ROW` | Deletes a row, and every row below it that the node shows. |
 | `NODE: reinsert TABLE ROW [COLUMN=VALUE...]` | Inserts a copy of a hidden or deleted row. See below. |
@@ -148,7 +148,7 @@ Random runs on three to nine nodes are compared with an independent model after 
 - That no reason is false or printed twice, how a child came to need its parent, and the order of the reasons.
 - That a lost update is listed once, in order and with the right ending.
 - That a value is stored as it was typed, or else the script is refused. Every line of up to five awkward characters, and random longer ones, are compared with a grammar of the rules for quotes and comments.
-- That a script is read alike with any of the three line endings.
+- That a script is read alike with any of the three line endings, and that a blank reference in an insert is the same as one that's left out.
 - The rest of reading and running a script: that a declaration is read rightly, that no reference is dropped, that a name that's shown is refused, and that each step does what it says.
 - The printed text. The proofs stop at a node's rows, values and lists of reasons and lost updates, and say nothing of what `show` makes of them.
 - That a small step stays quick among 300,000 rows, an update among 100,000 children, restored ancestors or earlier updates, and a reinsert among 100,000 hidden rows.

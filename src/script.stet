@@ -150,7 +150,7 @@ fn parse_new_row(schema: Schema, table: Str, name: Str, assignments: [Text]) -> 
     match (reference, given.get(column)) {
       (none, none) => {}
       (none, some(value)) => row.values.push((column, value))
-      (some(to), none) => if not to.is_optional {
+      (some(to), none | some("")) => if not to.is_optional {
         fail Mistake { message: "a row of {table} needs {column}=ROW" }
       }
       (some(to), some(value)) => {
