@@ -1170,3 +1170,60 @@ test "an insert can blank an optional reference" with scenarios {
 
   with_tool(() => expect run_command("", input: input) == CommandResult { stdout })
 }
+
+test "a chain is moved under parents that the same merge frees" with scenarios {
+  input = """
+    nodes a b c
+    table g
+    table p
+    table e
+    reference p.g -> g deletion-wins
+    reference e.p -> p child-wins optional
+    reference e.prev -> e child-wins optional
+    a: insert g ok
+    a: insert g bad
+    a: insert e e0
+    a: insert e e1 prev=e0
+    a: insert e e2 prev=e1
+    sync
+    cut a
+    a: delete g bad
+    b: insert p p0 g=bad
+    b: insert p p1 g=bad
+    b: insert p p2 g=bad
+    sync
+    cut a b
+    sync
+    c: update p p0 g=ok
+    c: update e e0 p=p0
+    c: update p p1 g=ok
+    c: update e e1 p=p1
+    c: update p p2 g=ok
+    c: update e e2 p=p2
+    heal
+    sync
+    """
+
+  stdout = """
+    == Line 29: a, b, c ==
+
+    g
+    -
+    ok
+
+    p   g
+    -   -
+    p0  ok
+    p1  ok
+    p2  ok
+
+    e   p   prev
+    -   -   ----
+    e0  p0
+    e1  p1  e0
+    e2  p2  e1
+
+    """
+
+  with_tool(() => expect run_command("", input: input) == CommandResult { stdout })
+}
