@@ -156,39 +156,45 @@ pub fn View.update(
   claim has_references_intact(history, self)
 
   suspects = touched + touched.flat_map(id => history.children_of(id)) + updated
-  hidden_or_freed = @hide_the_losers(history, suspects)
+  (hid, freed) = @hide_the_losers(history, suspects)
 
   // The last are settled first, so a restored parent that's still needed doesn't go and come back.
-  @settle(history, former_parents + touched + hidden_or_freed + updated)
+  @settle(history, former_parents + touched + hid + freed + updated)
   proof parents_are_lower(history)
 }
 
-// Follows chains down from the pending rows, and returns those that it hid or freed.
+// Follows chains down from the pending rows, and returns those that it hid and those that it freed.
 fn View.hide_the_losers(
   edit self,
   history: History,
   take pending: List<ChangeId>,
-) -> List<ChangeId> {
+) -> (List<ChangeId>, List<ChangeId>) {
   proved require hides_all_but(history, @hidden, pending)
   claim hides_the_losers(history, @hidden)
   claim identical(@visible, old @visible) and identical(@children, old @children)
-  claim every id: ChangeId { @hidden.has(id) == (old @hidden).has(id) or result.has(id) }
+  claim every id: ChangeId {
+    @hidden.has(id) == (old @hidden).has(id) or result.0.has(id) or result.1.has(id)
+  }
 
-  var changed = List<ChangeId>()
+  // No row is hidden and then freed, or freed and then hidden, so no chain is followed twice.
+  claim every id in result.0 { @hidden.has(id) and not (old @hidden).has(id) }
+  claim every id in result.1 { not @hidden.has(id) and (old @hidden).has(id) }
+
+  var hid = List<ChangeId>(), freed = List<ChangeId>()
   while pending.pop() is some(id) {
     invariant hides_all_but(history, @hidden, pending)
     invariant every other: ChangeId {
-      @hidden.has(other) == (old @hidden).has(other) or changed.has(other)
+      @hidden.has(other) == (old @hidden).has(other) or hid.has(other) or freed.has(other)
     }
 
     loses = is_beaten(history, id) or history.links(id).any(link => @hidden.has(link.parent))
     if loses == @hidden.has(id) { continue }
     if loses { @hidden.add(id) } else { @hidden.swap_remove(id) }
-    changed.push(id)
+    if loses { hid.push(id) } else { freed.push(id) }
     pending.extend(history.children_of(id))
   }
 
-  changed
+  (hid, freed)
 }
 
 // Follows chains up from the pending rows, since one that comes or goes may do the same to a
