@@ -119,6 +119,7 @@ A proof covers the calls that return, so none of these says that the command can
 Of every node, after any inserts, updates, deletions and merges:
 - No visible row points to a row that's missing, deleted without being restored, or hidden.
 - The visible and hidden rows are exactly those that the three rules above give. So a restored parent has its ancestors, and a deleted row that no visible row needs stays deleted.
+- In working that out, one write or merge hides or frees each row at most once.
 - Two nodes with the same changes have the same visible rows, hidden rows and values, in whatever order the changes came.
 - A node's own insert is visible at once with its values. No other row comes, goes, is hidden or is freed, and no other value alters.
 - A node's own deletion removes the row at once and makes none appear, and any other row that goes has lost a parent or had been restored.
@@ -151,4 +152,4 @@ Random runs on three to nine nodes are compared with an independent model after 
 - That a script is read alike with any of the three line endings, and that a blank reference in an insert is the same as one that's left out.
 - The rest of reading and running a script: that a declaration is read rightly, that no reference is dropped, that a name that's shown is refused, and that each step does what it says.
 - The printed text. The proofs stop at a node's rows, values and lists of reasons and lost updates, and say nothing of what `show` makes of them.
-- That a small step stays quick among 300,000 rows, an update among 100,000 children, restored ancestors or earlier updates, and a reinsert among 100,000 hidden rows.
+- That a small step stays quick among 300,000 rows, an update among 100,000 children, restored ancestors or earlier updates, a reinsert among 100,000 hidden rows, and a merge beside a chain of 40,000 rows, with its changes in several orders.

@@ -279,6 +279,14 @@ pub fn History.children_of(self, parent: ChangeId) -> List<ChangeId> {
   @children.of(parent)
 }
 
+// A parent is always lower than its children.
+pub fn History.height_of(self, row: ChangeId) -> i128 {
+  claim result == height(self, row)
+
+  at = @rows.position(row) else return 0
+  i128(@rows.value_at(at).content.rank) * (1 << 57) + at
+}
+
 // Returns the deletions that list this row, in the order that they arrived.
 pub fn History.deletions_of(self, row: ChangeId) -> [ChangeId] {
   claim every id: ChangeId {

@@ -5,6 +5,7 @@ import ./children { Children, has_child, points_to }
 import ./history {
   History, have_same_changes, height, keeps_every_change, parents_are_lower, touches_only,
 }
+import ./queue { Queue, is_queue_of, is_waiting }
 
 part proofs/view
 
@@ -116,12 +117,21 @@ pub fn loses_to(history: History, row: ChangeId, link: Link, deletion: Deletion)
     and history.origin(row, link.column).is_concurrent_with(deletion.stamp)
 }
 
-fn is_beaten(history: History, row: ChangeId) -> Bool {
-  claim result == loses_a_clash(history, row)
+fn should_hide(history: History, hidden: Set<ChangeId>, row: ChangeId) -> Bool {
+  claim result == (loses_a_clash(history, row) or has_parent_in(history, row, hidden))
 
-  history.links(row).any(link => {
-    history.deletions_of(link.parent).any(id => loses_to(history, row, link, history.deletions[id]))
-  })
+  history.links(row).any(link => hidden.has(link.parent) or has_lost(history, row, link))
+}
+
+// Says whether the row loses a clash with any deletion of this parent.
+fn has_lost(history: History, row: ChangeId, link: Link) -> Bool {
+  claim result == any _, deletion in history.deletions {
+    deletion.rows.has(link.parent) and loses_to(history, row, link, deletion)
+  }
+
+  link.policy == :deletion_wins
+    and history.deletions_of(link.parent)
+      .any(id => loses_to(history, row, link, history.deletions[id]))
 }
 
 // Takes out rows that are about to be updated, and returns the parents that they may be leaving.
@@ -157,19 +167,21 @@ pub fn View.update(
 
   suspects = touched + touched.flat_map(id => history.children_of(id)) + updated
   (hid, freed) = @hide_the_losers(history, suspects)
+  may_go = former_parents + touched + hid
+  may_come = freed + touched.filter(id => not @visible.has(id)) + updated
 
   // The last are settled first, so a restored parent that's still needed doesn't go and come back.
-  @settle(history, former_parents + touched + hid + freed + updated)
+  @settle(history, may_go + may_come)
   proof parents_are_lower(history)
 }
 
-// Follows chains down from the pending rows, and returns those that it hid and those that it freed.
+// Follows chains down from the suspects, and returns the rows that it hid and those that it freed.
 fn View.hide_the_losers(
   edit self,
   history: History,
-  take pending: List<ChangeId>,
+  suspects: [ChangeId],
 ) -> (List<ChangeId>, List<ChangeId>) {
-  proved require hides_all_but(history, @hidden, pending)
+  proved require hides_all_but(history, @hidden, suspects)
   claim hides_the_losers(history, @hidden)
   claim identical(@visible, old @visible) and identical(@children, old @children)
   claim every id: ChangeId {
@@ -180,18 +192,32 @@ fn View.hide_the_losers(
   claim every id in result.0 { @hidden.has(id) and not (old @hidden).has(id) }
   claim every id in result.1 { not @hidden.has(id) and (old @hidden).has(id) }
 
-  var hid = List<ChangeId>(), freed = List<ChangeId>()
+  proof parents_are_lower(history)
+  var hid = List<ChangeId>(), freed = List<ChangeId>(), pending = Queue.new()
+  pending.add(history, suspects.filter(id => should_hide(history, @hidden, id) != @hidden.has(id)))
   while pending.pop() is some(id) {
-    invariant hides_all_but(history, @hidden, pending)
-    invariant every other: ChangeId {
-      @hidden.has(other) == (old @hidden).has(other) or hid.has(other) or freed.has(other)
+    invariant is_queue_of(pending, history) and hides_all_but_waiting(history, @hidden, pending)
+    invariant every row: ChangeId {
+      @hidden.has(row) == (old @hidden).has(row) or hid.has(row) or freed.has(row)
     }
 
-    loses = is_beaten(history, id) or history.links(id).any(link => @hidden.has(link.parent))
-    if loses == @hidden.has(id) { continue }
-    if loses { @hidden.add(id) } else { @hidden.swap_remove(id) }
-    if loses { hid.push(id) } else { freed.push(id) }
-    pending.extend(history.children_of(id))
+    invariant every row in hid {
+      @hidden.has(row) and not (old @hidden).has(row) and is_final(history, @hidden, pending, row)
+    }
+
+    invariant every row in freed {
+      not @hidden.has(row) and (old @hidden).has(row) and is_final(history, @hidden, pending, row)
+    }
+
+    if should_hide(history, @hidden, id) {
+      if not @hidden.add(id) { continue }
+      hid.push(id)
+    } else {
+      if not @hidden.swap_remove(id) { continue }
+      freed.push(id)
+    }
+
+    pending.add(history, history.children_of(id))
   }
 
   (hid, freed)

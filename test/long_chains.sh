@@ -41,7 +41,7 @@ test_moves() {
   run_quickly "moves $1"
   expect_count 1 '^== Line'
   expect_count 40000 '^p[0-9]* *ok$'
-  expect_count 40000 '^e\([0-9]*\) *p\1\( \|$\)'
+  expect_count 40000 '^e\([0-9][0-9]*\) *p\1\( \|$\)'
   expect_count 0 '^Hidden '
 }
 

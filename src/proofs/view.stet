@@ -10,6 +10,19 @@ spec fn hides_all_but(history: History, hidden: Set<ChangeId>, pending: [ChangeI
     and every id, _ in history.rows { pending.has(id) or is_judged(history, hidden, id) }
 }
 
+spec fn hides_all_but_waiting(history: History, hidden: Set<ChangeId>, pending: Queue) -> Bool {
+  (every id in hidden { history.rows.has(id) }) and every id, _ in history.rows {
+    is_waiting(pending, history, id) or is_judged(history, hidden, id)
+  }
+}
+
+// The row is right, and stays so, since none of its ancestors is waiting.
+spec fn is_final(history: History, hidden: Set<ChangeId>, pending: Queue, row: ChangeId) -> Bool {
+  is_judged(history, hidden, row) and every id: ChangeId {
+    if is_waiting(pending, history, id) { height(history, row) <= height(history, id) }
+  }
+}
+
 spec fn is_settled(history: History, view: View, id: ChangeId) -> Bool {
   view.visible.has(id)
     == (not view.hidden.has(id)
