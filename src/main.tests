@@ -1227,3 +1227,44 @@ test "a chain is moved under parents that the same merge frees" with scenarios {
 
   with_tool(() => expect run_command("", input: input) == CommandResult { stdout })
 }
+
+test "a row is deleted and restored again and again" with scenarios {
+  input = """
+    nodes a b
+    table c
+    table o
+    reference o.c -> c child-wins
+    a: insert c ann
+    sync
+    a: delete c ann
+    b: insert o o0 c=ann
+    sync
+    a: delete c ann
+    b: insert o o1 c=ann
+    sync
+    a: delete c ann
+    b: insert o o2 c=ann
+    sync
+    """
+
+  stdout = """
+    == Line 15: a, b ==
+
+    c
+    -
+    ann  (restored)
+
+    o   c
+    -   -
+    o2  ann
+
+    Restored c ann:
+      a deleted it (change a.2)
+      a deleted it (change a.3)
+      a deleted it (change a.4)
+      o o2 needs it, since b added that row meanwhile, and o.c is child-wins
+
+    """
+
+  with_tool(() => expect run_command("", input: input) == CommandResult { stdout })
+}
