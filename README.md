@@ -111,7 +111,12 @@ Only a reference's winning value counts, so a move can hide a row or free it. It
 
 src/view.stet has those rules, src/updates.stet and src/lost.stet the rules for values, src/node.stet a node's writes, and src/gossip.stet how nodes exchange changes. src/cluster.stet has the claims about all of the nodes together. NOTES.md has the choices that the spec left open.
 
-A write, or a message that brings news, costs in proportion to the rows that it concerns, however large the tables are. But it's slow to use one name, or to delete and restore one row, many thousands of times, since each earlier time is looked at again. A million rows on three nodes take about 10 s and 2.5 GB. Nothing is saved between runs.
+A write, or a message that brings news, costs in proportion to the rows that it concerns, however large the tables are. A million rows on three nodes take about 10 s and 2.5 GB. Nothing is saved between runs.
+
+But some things cost more each time that they're repeated:
+- Each deletion of a row looks at every row that points to it, even a deleted one. So if you delete one row again and again, and restore it with a new child each time, twice the repeats take about four times as long: 0.1 s for 2,000, and 3 s for 10,000. Children on a `deletion-wins` reference cost several times as much.
+- Adding, moving or freeing a child on a `deletion-wins` reference looks at every deletion of that parent. So does a `show`, on any reference, for each child that it gives in an explanation.
+- It's slow to use one name many thousands of times, since each earlier time is looked at again.
 
 ## What's proved
 A proof covers the calls that return, so none of these says that the command can't panic, hang or run out of memory.
@@ -153,3 +158,4 @@ Random runs on three to nine nodes are compared with an independent model after 
 - The rest of reading and running a script: that a declaration is read rightly, that no reference is dropped, that a name that's shown is refused, and that each step does what it says.
 - The printed text. The proofs stop at a node's rows, values and lists of reasons and lost updates, and say nothing of what `show` makes of them.
 - That a small step stays quick among 300,000 rows, an update among 100,000 children, restored ancestors or earlier updates, a reinsert among 100,000 hidden rows, and a merge beside a chain of 40,000 rows, with its changes in several orders.
+- That one row can be deleted and restored 2,000 times within 3 s, and 4,000 times within 12 s.

@@ -143,12 +143,10 @@ pub spec fn keeps_every_change(before: History, after: History) -> Bool {
     and every id, update in before.updates.by_id { after.updates.by_id.get(id) == update }
 }
 
-// The list has each row that's been inserted or deleted since `before`.
-pub spec fn touches_only(before: History, after: History, touched: [ChangeId]) -> Bool {
-  (every id, _ in after.rows { before.rows.has(id) or touched.has(id) })
-    and every id, deletion in after.deletions {
-      before.deletions.has(id) or every row in deletion.rows { touched.has(row) }
-    }
+// The list has each insert and each deletion that's come since `before`.
+pub spec fn lists_the_news(before: History, after: History, news: [ChangeId]) -> Bool {
+  (every id, _ in after.rows { before.rows.has(id) or news.has(id) })
+    and every id, _ in after.deletions { before.deletions.has(id) or news.has(id) }
 }
 
 // This is its author's next change, and all that it builds on is here.
@@ -405,7 +403,7 @@ pub spec fn is_sorted_by_depth(changes: [Change]) -> Bool {
 }
 
 // Returns the ids of the changes that someone at this version lacks.
-fn History.ids_after(self, version: Version) -> List<ChangeId> {
+pub fn History.ids_after(self, version: Version) -> List<ChangeId> {
   claim every id: ChangeId {
     result.has(id) == (has_change(self, id) and not version.has(id))
   }
@@ -429,31 +427,22 @@ fn History.ids_after(self, version: Version) -> List<ChangeId> {
   ids
 }
 
-// Returns the rows that are inserted or deleted by the changes that someone at this version lacks.
-pub fn History.rows_touched_after(self, version: Version) -> List<ChangeId> {
-  claim every id, _ in @rows { version.has(id) or result.has(id) }
-  claim every id, deletion in @deletions {
-    version.has(id) or every row in deletion.rows { result.has(row) }
+// One of these changes is a deletion that lists the row.
+pub spec fn is_deleted_by(history: History, row: ChangeId, ids: [ChangeId]) -> Bool {
+  any id in ids {
+    history.deletions.get(id) is some(deletion) and deletion.rows.has(row)
+  }
+}
+
+pub fn History.rows_deleted_by(self, ids: [ChangeId]) -> List<ChangeId> {
+  claim every row: ChangeId { result.has(row) == is_deleted_by(self, row, ids) }
+
+  var rows = List<ChangeId>()
+  for id in ids {
+    if @deletions.get(id) is some(deletion) { rows.extend(deletion.rows) }
   }
 
-  var touched = List<ChangeId>()
-  ids = @ids_after(version)
-  for at, id in ids {
-    invariant every done in ids[..at] {
-      match @deletions.get(done) {
-        some(deletion) => every row in deletion.rows { touched.has(row) }
-        none => not @rows.has(done) or touched.has(done)
-      }
-    }
-
-    if @deletions.get(id) is some(deletion) {
-      touched.extend(deletion.rows)
-    } else if @rows.has(id) {
-      touched.push(id)
-    }
-  }
-
-  touched
+  rows
 }
 
 fn History.change(self, id: ChangeId) -> Change {

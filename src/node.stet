@@ -124,10 +124,12 @@ pub fn Node.delete(edit self, target: ChangeId) {
   }
 
   deletion = Deletion { stamp: @next_stamp(), target, rows: @visible_subtree(target) }
+  news: List<ChangeId> = [deletion.stamp.id]
+  spec made = deletion
   @history.append(:delete(deletion))
-  proof view.stays_right_elsewhere(old @history, @view, @history, deletion.rows, [], [])
-  @view.update(@history, deletion.rows)
-  proof deletion_takes_effect(old self, deletion, @history, @view)
+  proof view.stays_right_elsewhere(old @history, @view, @history, news, [], [])
+  @view.update(@history, news)
+  proof deletion_takes_effect(old self, made, @history, @view)
 }
 
 // All of `ids` are visible, and a visible row is among them just if it's the top or has a parent
@@ -246,7 +248,7 @@ pub fn Node.merge(edit self, take changes: List<Change>) {
     _ = @history.add(change)
   }
 
-  touched = @history.rows_touched_after(before)
-  proof view.stays_right_elsewhere(old @history, @view, @history, touched, updated, former_parents)
-  @view.update(@history, touched, updated, former_parents)
+  news = @history.ids_after(before)
+  proof view.stays_right_elsewhere(old @history, @view, @history, news, updated, former_parents)
+  @view.update(@history, news, updated, former_parents)
 }

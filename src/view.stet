@@ -3,7 +3,8 @@
 import ./change { ChangeId, Deletion, Link }
 import ./children { Children, has_child, points_to }
 import ./history {
-  History, have_same_changes, height, keeps_every_change, parents_are_lower, touches_only,
+  History, have_same_changes, height, is_deleted_by, keeps_every_change, parents_are_lower,
+  lists_the_news,
 }
 import ./queue { Queue, is_queue_of, is_waiting }
 
@@ -29,6 +30,19 @@ pub spec fn loses_a_clash(history: History, row: ChangeId) -> Bool {
         and not deletion.stamp.seen.has(origin.id)
         and not origin.seen.has(deletion.stamp.id)
     }
+  }
+}
+
+// The same, of one deletion.
+spec fn is_beaten_by(history: History, row: ChangeId, deletion: Deletion) -> Bool {
+  any link in history.links(row) {
+    deletion.rows.has(link.parent) and loses_to(history, row, link, deletion)
+  }
+}
+
+spec fn loses_to_any(history: History, row: ChangeId, news: [ChangeId]) -> Bool {
+  any id in news {
+    history.deletions.get(id) is some(deletion) and is_beaten_by(history, row, deletion)
   }
 }
 
@@ -151,24 +165,73 @@ pub fn View.set_aside(edit self, history: History, rows: [ChangeId]) -> List<Cha
   parents
 }
 
-// Brings the view up to date. `touched` has the rows that have been inserted or deleted since it
-// was right, and `updated` those that were set aside. It starts from those, and only follows
-// references for as long as rows change.
+// Returns the rows that lose a clash with any of the deletions among these changes. Earlier
+// deletions aren't looked at, since a row that's restored again and again may have thousands.
+fn losers_to(history: History, news: [ChangeId]) -> List<ChangeId> {
+  claim every row: ChangeId { result.has(row) == loses_to_any(history, row, news) }
+
+  var losers = Set<ChangeId>()
+  for at, id in news {
+    invariant every row: ChangeId { losers.has(row) == loses_to_any(history, row, news[..at]) }
+
+    if history.deletions.get(id) is some(deletion) {
+      losers.extend(rows_beaten_by(history, deletion))
+    }
+  }
+
+  losers.into_list()
+}
+
+fn rows_beaten_by(history: History, deletion: Deletion) -> List<ChangeId> {
+  claim every row: ChangeId { result.has(row) == is_beaten_by(history, row, deletion) }
+
+  var beaten = List<ChangeId>()
+  for at, parent in deletion.rows {
+    invariant every row: ChangeId {
+      beaten.has(row) == any link in history.links(row) {
+        deletion.rows[..at].has(link.parent) and loses_to(history, row, link, deletion)
+      }
+    }
+
+    beaten.append(history.children_of(parent).filter(child => {
+      history.links(child)
+        .any(link => link.parent == parent and loses_to(history, child, link, deletion))
+    }))
+  }
+
+  beaten
+}
+
+// Brings the view up to date. `news` has the ids of the changes that have come since it was right,
+// and `updated` the rows that were set aside. It starts from the rows that those concern, and only
+// follows references for as long as rows change.
 pub fn View.update(
   edit self,
   history: History,
-  touched: [ChangeId],
+  news: [ChangeId],
   updated: [ChangeId] = [],
   former_parents: [ChangeId] = [],
 ) {
-  proved require is_right_apart_from(history, self, touched, updated, former_parents)
+  proved require is_right_apart_from(history, self, news, updated, former_parents)
   claim follows_the_rules(history, self) and knows_the_children(history, self)
   claim has_references_intact(history, self)
 
-  suspects = touched + touched.flat_map(id => history.children_of(id)) + updated
-  (hid, freed) = @hide_the_losers(history, suspects)
-  may_go = former_parents + touched + hid
-  may_come = freed + touched.filter(id => not @visible.has(id)) + updated
+  inserted = news.filter(id => history.rows.has(id))
+  deleted = history.rows_deleted_by(news)
+  (hid, freed) = @hide_the_losers(history, inserted + updated + losers_to(history, news))
+  may_go = former_parents + deleted + hid
+  prove every id, _ in history.rows {
+    may_go.has(id)
+      or freed.has(id)
+      or inserted.has(id)
+      or updated.has(id)
+      or is_settled(history, self, id)
+  }
+
+  may_come = freed + inserted + updated
+  prove every id, _ in history.rows {
+    may_go.has(id) or may_come.has(id) or is_settled(history, self, id)
+  }
 
   // The last are settled first, so a restored parent that's still needed doesn't go and come back.
   @settle(history, may_go + may_come)

@@ -7,7 +7,7 @@ type Story { history: History = History.new(), view: View = View.new() }
 fn Story.add(edit self, change: Change) {
   before = copy @history.version
   expect @history.add(change)
-  @view.update(@history, @history.rows_touched_after(before))
+  @view.update(@history, @history.ids_after(before))
 }
 
 fn Story.stamp(self, knowing: [ChangeId]) -> Stamp {

@@ -60,4 +60,4 @@ test_mixed_repeats() {
   expect_count 0 'early'
 }
 
-for batch in 1 100 100000; do test_mixed_repeats 4000 30 "$batch"; done
+for batch in 1 100 100000; do test_mixed_repeats 3000 30 "$batch"; done

@@ -1,4 +1,5 @@
-// Why an update only has to start from the touched rows, and the inductions behind view's lemmas.
+// Why an update only has to start from the rows that the news concerns, and the inductions behind
+// view's lemmas.
 part of view
 
 spec fn is_judged(history: History, hidden: Set<ChangeId>, id: ChangeId) -> Bool {
@@ -34,12 +35,13 @@ spec fn settles_all_but(history: History, view: View, pending: [ChangeId]) -> Bo
     and every id, _ in history.rows { pending.has(id) or is_settled(history, view, id) }
 }
 
-// Only a listed row may be wrongly visible or not. Only a touched row, its child or an updated row
-// may be wrongly hidden or not.
+// A new or updated row may be wrong in any way. Otherwise only a former parent or a row that the
+// news deletes may be wrongly visible or not, and only one that loses to it may be wrongly hidden
+// or not.
 pub spec fn is_right_apart_from(
   history: History,
   view: View,
-  touched: [ChangeId],
+  news: [ChangeId],
   updated: [ChangeId],
   former_parents: [ChangeId],
 ) -> Bool {
@@ -47,10 +49,11 @@ pub spec fn is_right_apart_from(
     and (every id in view.visible { history.rows.has(id) })
     and (every id in view.hidden { history.rows.has(id) })
     and every id, _ in history.rows {
-      if not touched.has(id) and not updated.has(id) {
-        (is_settled(history, view, id) or former_parents.has(id))
-          and (is_judged(history, view.hidden, id)
-            or any link in history.links(id) { touched.has(link.parent) })
+      if not news.has(id) and not updated.has(id) {
+        (is_settled(history, view, id)
+            or former_parents.has(id)
+            or is_deleted_by(history, id, news))
+          and (is_judged(history, view.hidden, id) or loses_to_any(history, id, news))
       }
     }
 }
@@ -73,18 +76,18 @@ pub proof fn stays_right_elsewhere(
   before: History,
   view: View,
   after: History,
-  touched: [ChangeId],
+  news: [ChangeId],
   updated: [ChangeId],
   former_parents: [ChangeId],
 ) {
   require hides_the_losers(before, view.hidden),
     has_set_aside(before, view, updated, former_parents)
-  require keeps_every_change(before, after), touches_only(before, after, touched)
+  require keeps_every_change(before, after), lists_the_news(before, after, news)
   require every id, update in after.updates.by_id {
     before.updates.by_id.has(id) or not before.rows.has(update.row) or updated.has(update.row)
   }
 
-  claim is_right_apart_from(after, view, touched, updated, former_parents)
+  claim is_right_apart_from(after, view, news, updated, former_parents)
 
   prove every id, _ in before.rows {
     if not updated.has(id) { history.have_same_links(before, after, id) }
@@ -100,14 +103,14 @@ pub proof fn stays_right_elsewhere(
 
   prove knows_the_children(after, view)
   prove every id, _ in after.rows {
-    touched.has(id) or is_settled(after, view, id) == is_settled(before, view, id)
+    is_deleted_by(after, id, news) or is_settled(after, view, id) == is_settled(before, view, id)
   } by {
     prove has_child_in(after, id, view.visible) == has_child_in(before, id, view.visible)
-    prove touched.has(id) or is_deleted(after, id) == is_deleted(before, id)
+    prove is_deleted_by(after, id, news) or is_deleted(after, id) == is_deleted(before, id)
   }
 
   prove every id, _ in before.rows {
-    if not updated.has(id) and every link in after.links(id) { not touched.has(link.parent) } {
+    if not updated.has(id) and not loses_to_any(after, id, news) {
       is_judged(after, view.hidden, id)
     }
   } by {
@@ -127,7 +130,7 @@ pub proof fn is_judged_alike(
   require every link in a.links(row) { a_hidden.has(link.parent) == b_hidden.has(link.parent) }
   require every id, deletion in a.deletions { b.deletions.get(id) == deletion }
   require every id, deletion in b.deletions {
-    a.deletions.has(id) or every link in b.links(row) { not deletion.rows.has(link.parent) }
+    a.deletions.has(id) or not is_beaten_by(b, row, deletion)
   }
 
   claim loses_a_clash(a, row) == loses_a_clash(b, row)
