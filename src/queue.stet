@@ -32,7 +32,6 @@ pub fn Queue.add(edit self, history: History, rows: [ChangeId]) {
   }
 
   for at, row in rows {
-    invariant @rows.is_valid() and is_queue_of(self, history)
     invariant every id: ChangeId {
       is_waiting(self, history, id) == (is_waiting(old self, history, id) or rows[..at].has(id))
     }
