@@ -124,7 +124,7 @@ A proof covers the calls that return, so none of these says that the command can
 Of every node, after any inserts, updates, deletions and merges:
 - No visible row points to a row that's missing, deleted without being restored, or hidden.
 - The visible and hidden rows are exactly those that the three rules above give. So a restored parent has its ancestors, and a deleted row that no visible row needs stays deleted.
-- In working that out, one write or merge hides or frees each row at most once.
+- A write or a merge lists the rows that it hides or frees as it goes, and each of those ends up that way. So it doesn't hide a chain only to free it again. How long it takes is only tested.
 - Two nodes with the same changes have the same visible rows, hidden rows and values, in whatever order the changes came.
 - A node's own insert is visible at once with its values. No other row comes, goes, is hidden or is freed, and no other value alters.
 - A node's own deletion removes the row at once and makes none appear, and any other row that goes has lost a parent or had been restored.
