@@ -1268,3 +1268,303 @@ test "a row is deleted and restored again and again" with scenarios {
 
   with_tool(() => expect run_command("", input: input) == CommandResult { stdout })
 }
+
+test "an insert names the mistake in the column that was declared first" with scenarios {
+  input = """
+    nodes paris
+    table customers
+    table orders
+    reference orders.payer -> customers child-wins
+    reference orders.receiver -> customers child-wins
+    paris: insert customers ann
+    paris: insert orders o1 receiver=zed payer=yan
+    """
+
+  stdout = """
+    == Line 7: paris ==
+
+    customers
+    ---------
+    ann
+
+    orders  payer  receiver
+    ------  -----  --------
+    (no rows)
+
+    """
+
+  stderr = "intact: line 7: paris refused, since it doesn't show customers yan\n"
+  with_tool(
+    () => expect run_command("", input: input) == CommandResult { exit_code: 1, stdout, stderr }
+  )
+}
+
+test "an update names the mistake in the column that was typed first" with scenarios {
+  input = """
+    nodes paris
+    table customers
+    table orders
+    reference orders.payer -> customers child-wins
+    reference orders.receiver -> customers child-wins
+    paris: insert customers ann
+    paris: insert orders o1 payer=ann receiver=ann
+    paris: update orders o1 receiver=zed payer=yan
+    """
+
+  stdout = """
+    == Line 8: paris ==
+
+    customers
+    ---------
+    ann
+
+    orders  payer  receiver
+    ------  -----  --------
+    o1      ann    ann
+
+    """
+
+  stderr = "intact: line 8: paris refused, since it doesn't show customers zed\n"
+  with_tool(
+    () => expect run_command("", input: input) == CommandResult { exit_code: 1, stdout, stderr }
+  )
+}
+
+test "a parent that lost its own clash hides the rows that were added below it" with scenarios {
+  input = """
+    nodes paris tokyo
+    table regions
+    table customers
+    table orders
+    table lines
+    reference customers.region -> regions deletion-wins
+    reference orders.customer -> customers child-wins
+    reference lines.order -> orders child-wins
+    paris: insert regions south
+    paris: insert customers ann region=south
+    paris: insert customers bob region=south
+    sync
+    paris: delete regions south
+    tokyo: insert orders o1 customer=ann
+    tokyo: insert customers cy region=south
+    tokyo: insert orders o2 customer=cy
+    tokyo: insert lines l1 order=o2
+    sync
+    """
+
+  stdout = """
+    == Line 18: paris, tokyo ==
+
+    regions
+    -------
+    south    (restored)
+
+    customers  region
+    ---------  ------
+    ann        south   (restored)
+
+    orders  customer
+    ------  --------
+    o1      ann
+
+    lines  order
+    -----  -----
+    (no rows)
+
+    Restored regions south:
+      paris deleted it (change paris.4)
+      customers ann needs it, since that row was restored too
+
+    Restored customers ann:
+      paris deleted it along with regions south (change paris.4)
+      orders o1 needs it, since tokyo added that row meanwhile, and orders.customer is child-wins
+
+    Hidden customers cy:
+      tokyo added it while paris deleted regions south (change paris.4), and customers.region is deletion-wins
+
+    Hidden orders o2:
+      its customer, customers cy, is hidden
+
+    Hidden lines l1:
+      its order, orders o2, is hidden
+
+    """
+
+  with_tool(() => expect run_command("", input: input) == CommandResult { stdout })
+}
+
+test "a child that was added after its parent was restored keeps it restored" with scenarios {
+  input = """
+    nodes paris tokyo
+    table customers
+    table orders
+    table notes text
+    reference orders.customer -> customers child-wins
+    reference notes.customer -> customers deletion-wins
+    paris: insert customers ann
+    sync
+    paris: delete customers ann
+    tokyo: insert orders o1 customer=ann
+    sync
+    paris: insert notes n1 customer=ann text=
+    paris: delete orders o1
+    sync
+    show
+    tokyo: delete notes n1
+    tokyo: reinsert notes n1
+    show tokyo
+    """
+
+  stdout = """
+    == Line 15: paris, tokyo ==
+
+    customers
+    ---------
+    ann        (restored)
+
+    orders  customer
+    ------  --------
+    (no rows)
+
+    notes  text  customer
+    -----  ----  --------
+    n1           ann
+
+    Restored customers ann:
+      paris deleted it (change paris.2)
+      notes n1 needs it, since paris added that row after it was restored
+
+    == Line 18: tokyo ==
+
+    customers
+    ---------
+    (no rows)
+
+    orders  customer
+    ------  --------
+    (no rows)
+
+    notes  text  customer
+    -----  ----  --------
+    (no rows)
+
+    """
+
+  stderr = "intact: line 17: tokyo refused, since it doesn't show customers ann, which is the old row's customer\n"
+  with_tool(
+    () => expect run_command("", input: input) == CommandResult { exit_code: 1, stdout, stderr }
+  )
+}
+
+test "a second cut takes its nodes out of the first, and show keeps the order that's given"
+    with scenarios {
+  input = """
+    nodes a b c d
+    table t
+    a: insert t r1
+    cut a b
+    cut b c
+    c: insert t r2
+    sync
+    show d c b a c
+    """
+
+  stdout = """
+    == Line 8: d ==
+
+    t
+    -
+    (no rows)
+
+    == Line 8: c, b ==
+
+    t
+    -
+    r2
+
+    == Line 8: a ==
+
+    t
+    -
+    r1
+
+    """
+
+  with_tool(() => expect run_command("", input: input) == CommandResult { stdout })
+}
+
+test "a change reaches another node in the second round, and not in the first" with scenarios {
+  input = """
+    nodes a b
+    table t
+    a: insert t r
+    tick
+    show b
+    tick
+    show b
+    stats
+    """
+
+  stdout = """
+    == Line 5: b ==
+
+    t
+    -
+    (no rows)
+
+    == Line 7: b ==
+
+    t
+    -
+    r
+
+    Network: 2 rounds, 6 messages, 0 cut off, 0 lost, 0 duplicated, 0 delays
+
+    """
+
+  with_tool(
+    () => expect run_command("--loss 0 --duplication 0 --delay 0", input: input)
+      == CommandResult { stdout }
+  )
+}
+
+test "a backslash escapes only some marks, and a # between blanks starts a comment" with scenarios {
+  input = """
+    nodes a
+    table t x y
+    a: insert t r1 x="\\$5 \\`a\\`" y="C:\\temp\\\\new"
+    a: insert t r2 x=Apt # 4 y=1
+    a: insert t r3 x= y='end '
+    """
+
+  // The last value ends with a blank.
+  stdout = """
+    == Line 5: a ==
+
+    t   x       y
+    -   -       -
+    r1  $5 `a`  C:\\temp\\new
+    r2  Apt
+    r3          end\u{20}
+
+    """
+
+  with_tool(() => expect run_command("", input: input) == CommandResult { stdout })
+}
+
+test "a reinsert names the mistake in the column that was typed first" with scenarios {
+  input = """
+    nodes paris
+    table customers
+    table orders
+    reference orders.payer -> customers child-wins
+    reference orders.receiver -> customers child-wins
+    paris: insert customers ann
+    paris: insert orders o1 payer=ann receiver=ann
+    paris: delete orders o1
+    paris: reinsert orders o1 receiver=zed payer=yan
+    """
+
+  stderr = "intact: line 9: paris refused, since it doesn't show customers zed\n"
+  with_tool(() => expect run_command("", input: input).stderr == stderr)
+}

@@ -115,6 +115,15 @@ test "a mistake in a reinsert is named" {
   expect mistake_in("paris: reinsert orders o1 customer=") == "a row of orders needs customer=ROW"
 }
 
+test "of two mistakes, an insert names the one declared first, and other writes the one typed first" {
+  expect mistake_in("paris: insert orders o1 replaces=a.b customer=")
+    == "a row of orders needs customer=ROW"
+  expect mistake_in("paris: reinsert orders o1 replaces=a.b customer=").contains("can't be a name")
+  expect mistake_in("paris: update orders o1 replaces=a.b customer=").contains("can't be updated")
+  expect mistake_in("paris: update orders o1 customer= replaces=o2")
+    == "a row of orders needs customer=ROW"
+}
+
 // Returns the values that an insert, an update or a reinsert gives, or none for a bad script.
 fn values_in(verb: Str, assignments: Str) -> List<(Text, Text)>? {
   script = parse("nodes a\ntable t x y\na: {verb} t r {assignments}") catch _ { return none }
