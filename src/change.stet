@@ -95,15 +95,17 @@ pub fn Content.with_values(self, values: Map<Text, Value>) -> Content {
   claim every link in result.links { values.get(link.column) == Value.link(link) }
 
   var content = Content { table: @table, rank: @rank, name: @name }
-  for column, value in values {
-    match value {
-      :blank => {}
-      :text(text) => content.values.push((column, text))
-      :link(link) => content.links.push(link)
-    }
-  }
-
+  for column, value in values { content.add(column, value) }
   content
+}
+
+// Gives a value to a column that has none yet.
+pub fn Content.add(edit self, column: Str, take value: Value) {
+  match take value {
+    :blank => {}
+    :text(text) => @values.push((column, text))
+    :link(link) => @links.push(link)
+  }
 }
 
 // What one update put in one column. An inserted value counts as revision 0.

@@ -5,7 +5,7 @@ import ./network { Faults }
 import ./node { Node, gains_only, shows_the_parents }
 import ./report
 import ./schema { Schema }
-import ./script { NewRow, Parent, RowName, RowUpdate, Step }
+import ./script { Column, RowName, Step, Write }
 
 // A write that doesn't fit what its node shows at that moment. It changes nothing.
 pub data Refusal { node: NodeId, reason: Text }
@@ -19,23 +19,24 @@ pub fn Driver.new(take schema: Schema, faults: Faults, seed: Int) -> Driver {
 // Returns what the step prints, if anything.
 pub fn Driver.perform(edit self, step: Step) -> Text? {
   match step.action {
-    :insert(node, row) => {
-      content = content_of(@schema, @cluster.nodes[node], row)
+    :insert(node, write) => {
+      check_name_is_free(@cluster.nodes[node], write.row)
+      content = content_of(@schema, @cluster.nodes[node], write)
       _ = @cluster.insert(node, content)
     }
     :delete(node, row) => {
       target = find(@schema, @cluster.nodes[node], row)
       @cluster.delete(node, target)
     }
-    :update(node, update) => {
-      row = find(@schema, @cluster.nodes[node], update.row)
-      values = values_of(@schema, @cluster.nodes[node], update)
+    :update(node, write) => {
+      row = find(@schema, @cluster.nodes[node], write.row)
+      values = values_of(@schema, @cluster.nodes[node], write)
       @cluster.update(node, row, values)
     }
-    :reinsert(node, update) => {
-      row = find_in_history(@schema, @cluster.nodes[node], update.row)
-      check_name_is_free(@cluster.nodes[node], update.row.table, update.row.name)
-      given = values_of(@schema, @cluster.nodes[node], update)
+    :reinsert(node, write) => {
+      row = find_in_history(@schema, @cluster.nodes[node], write.row)
+      check_name_is_free(@cluster.nodes[node], write.row)
+      given = values_of(@schema, @cluster.nodes[node], write)
       _ = @reinsert(node, row, given)
     }
     :cut(nodes) => @cluster.cut(nodes)
@@ -128,52 +129,62 @@ fn copy_of(schema: Schema, node: Node, row: ChangeId, given: Map<Text, Value>) -
   original.with_values(values)
 }
 
-fn check_name_is_free(node: Node, table: Str, name: Str) {
-  if not node.visible_named(table, name).is_empty() {
-    fail Refusal { node: node.id, reason: "it already shows {table} {name}" }
+fn check_name_is_free(node: Node, row: RowName) {
+  if not node.visible_named(row.table, row.name).is_empty() {
+    fail Refusal { node: node.id, reason: "it already shows {row.table} {row.name}" }
   }
 }
 
-fn content_of(schema: Schema, node: Node, row: NewRow) -> Content {
-  // Each link has its own column and policy, and points to a row that the node shows.
-  claim if succeeds {
-    result.links.size == row.parents.size and every at, link in result.links {
-      link.column == row.parents[at].column
-        and link.policy == row.parents[at].policy
-        and node.shows(link.parent)
-    }
+// There's a link for each column that names a parent, in the same order. Each has its own column
+// and policy, and points to a row that the node shows.
+spec fn are_links_for(node: Node, columns: [Column], links: [Link]) -> Bool {
+  parents = columns.filter(column => column.given is :parent(_, _))
+  links.size == parents.size and every at, link in links {
+    link.column == parents[at].name
+      and parents[at].given is :parent(_, policy)
+      and link.policy == policy
+      and node.shows(link.parent)
   }
-
-  check_name_is_free(node, row.table, row.name)
-  links = row.parents.map(parent => link_to(schema, node, row.table, parent))
-  rank = schema.tables[row.table].rank
-  Content { table: row.table, rank, name: row.name, links, values: row.values }
 }
 
-fn values_of(schema: Schema, node: Node, update: RowUpdate) -> Map<Text, Value> {
+// Makes an insert's row. It doesn't go through `values_of`, whose Map would slow every insert.
+fn content_of(schema: Schema, node: Node, write: Write) -> Content {
+  claim if succeeds { are_links_for(node, write.columns, result.links) }
+
+  row = write.row
+  var content = Content { table: row.table, rank: schema.tables[row.table].rank, name: row.name }
+  for at, column in write.columns {
+    invariant are_links_for(node, write.columns[..at], content.links)
+
+    content.add(column.name, value_of(schema, node, row.table, column))
+  }
+
+  content
+}
+
+fn values_of(schema: Schema, node: Node, write: Write) -> Map<Text, Value> {
   claim if succeeds {
     shows_the_parents(node, result) and has_links_in_place(result)
   }
 
   var values = Map<Text, Value>()
-  for (column, text) in update.values {
-    values[column] = if text.is_empty() { :blank } else { :text(text) }
-  }
-
-  for parent in update.parents {
-    values[parent.column] = :link(link_to(schema, node, update.row.table, parent))
+  for column in write.columns {
+    values[column.name] = value_of(schema, node, write.row.table, column)
   }
 
   values
 }
 
-fn link_to(schema: Schema, node: Node, table: Str, parent: Parent) -> Link {
-  position = schema.tables[table].columns.position(parent.column) else panic("a column is declared")
-  Link {
-    column: parent.column,
-    parent: find(schema, node, parent.row),
-    policy: parent.policy,
-    position,
+// Looks up the parent that a column names, if it names one.
+fn value_of(schema: Schema, node: Node, table: Str, column: Column) -> Value {
+  match column.given {
+    :blank => :blank
+    :text(text) => :text(text)
+    :parent(row, policy) => {
+      columns = schema.tables[table].columns
+      position = columns.position(column.name) else panic("a column is declared")
+      :link(Link { column: column.name, parent: find(schema, node, row.value), policy, position })
+    }
   }
 }
 

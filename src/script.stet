@@ -1,30 +1,27 @@
 // Reads a script, and checks all that can be checked without running it.
 import shlex
 import ./change { ChangeId, NodeId, Policy }
-import ./schema { Mistake, Schema, check_name }
+import ./schema { Mistake, Reference, Schema, check_name }
 import ./words { split_words }
 
 // A row as a script names it: `ann`, or `ann@paris.1` if it matters which insert made it.
 pub data RowName { table: Text, name: Text, id: ChangeId? = none }
 
-pub data Parent { column: Text, row: RowName, policy: Policy }
+// What a write puts in a column, before a node has looked up any parent. A parent's name is boxed
+// because it's large, and the whole script is kept in memory.
+pub type Given = blank | text(Text) | parent(Box<RowName>, Policy)
 
-pub data NewRow {
-  table: Text,
-  name: Text,
-  parents: List<Parent> = [],
-  values: List<(Text, Text)> = [],
-}
+pub data Column { name: Text, given: Given }
 
-// The columns that an update or a reinsert gives. One that's blanked is among `values`, with an
-// empty text, even if it's a reference.
-pub data RowUpdate { row: RowName, parents: List<Parent> = [], values: List<(Text, Text)> = [] }
+// An insert, an update or a reinsert. An insert's columns are in the order that they were declared,
+// and the others' in the order that they were typed. That decides which of two mistakes is named.
+pub data Write { row: RowName, columns: List<Column> = [] }
 
 pub type Action =
-  | insert(NodeId, NewRow)
+  | insert(NodeId, Write)
   | delete(NodeId, RowName)
-  | update(NodeId, RowUpdate)
-  | reinsert(NodeId, RowUpdate)
+  | update(NodeId, Write)
+  | reinsert(NodeId, Write)
   | cut(List<NodeId>)
   | heal
   | tick(Size)
@@ -115,11 +112,11 @@ fn parse_nodes(schema: Schema, names: [Text]) -> List<NodeId> {
 
 fn parse_write(schema: Schema, node: NodeId, words: [Text]) -> Action {
   match words {
-    ["insert", table, name, ..] => :insert(node, parse_new_row(schema, table, name, words[3..]))
+    ["insert", table, name, ..] => :insert(node, parse_insert(schema, table, name, words[3..]))
     ["delete", table, name] => :delete(node, parse_row_name(schema, table, name))
     ["update", table, name, _, ..] => :update(node, parse_update(schema, table, name, words[3..]))
     ["reinsert", table, name, ..] =>
-      :reinsert(node, parse_update(schema, table, name, words[3..], makes_new_row: true))
+      :reinsert(node, parse_reinsert(schema, table, name, words[3..]))
     else => fail Mistake {
       message: "expected: NODE: insert TABLE ROW [COLUMN=VALUE...], or NODE: delete TABLE ROW, "
         + "or NODE: update TABLE ROW COLUMN=VALUE..., "
@@ -128,82 +125,87 @@ fn parse_write(schema: Schema, node: NodeId, words: [Text]) -> Action {
   }
 }
 
-// The parent's table and policy are those that are declared for its column.
-spec fn is_as_declared(schema: Schema, table: Str, parent: Parent) -> Bool {
-  schema.tables.get(table) is some(declared)
-    and declared.columns.get(parent.column) is some(some(reference))
-    and parent.policy == reference.policy
-    and parent.row.table == reference.parent_table
-}
-
-fn parse_new_row(schema: Schema, table: Str, name: Str, assignments: [Text]) -> NewRow {
-  claim if succeeds {
-    result.table == table
-      and every parent in result.parents { is_as_declared(schema, table, parent) }
-  }
-
-  columns = schema.table(table).columns
-  check_name(name)
-  given = parse_assignments(schema, table, assignments)
-  var row = NewRow { table, name }
-  for column, reference in columns {
-    match (reference, given.get(column)) {
-      (none, none) => {}
-      (none, some(value)) => row.values.push((column, value))
-      (some(to), none | some("")) => if not to.is_optional {
-        fail Mistake { message: "a row of {table} needs {column}=ROW" }
-      }
-      (some(to), some(value)) => {
-        parent = parse_row_name(schema, to.parent_table, value)
-        row.parents.push(Parent { column, row: parent, policy: to.policy })
-      }
+// The write is to this table, and each parent has the table and the policy that are declared for
+// its column.
+spec fn is_as_declared(schema: Schema, table: Str, write: Write) -> Bool {
+  write.row.table == table and every column in write.columns {
+    if column.given is :parent(row, policy) {
+      schema.tables.get(table) is some(declared)
+        and declared.columns.get(column.name) is some(some(reference))
+        and policy == reference.policy
+        and row.table == reference.parent_table
     }
   }
-
-  row
 }
 
-fn parse_update(
-  schema: Schema,
-  table: Str,
-  name: Str,
-  assignments: [Text],
-  makes_new_row: Bool = false,
-) -> RowUpdate {
-  claim if succeeds {
-    result.row.table == table
-      and (every parent in result.parents { is_as_declared(schema, table, parent) })
-  }
+// A column that's left out is read as a blank one, and a new row needn't list those.
+fn parse_insert(schema: Schema, table: Str, name: Str, assignments: [Text]) -> Write {
+  claim if succeeds { is_as_declared(schema, table, result) }
 
   declared = schema.table(table)
-  var update = RowUpdate { row: parse_row_name(schema, table, name) }
-  for column, value in parse_assignments(schema, table, assignments) {
-    to = declared.columns[column] else {
-      update.values.push((column, value))
-      continue
-    }
+  check_name(name)
+  typed = parse_assignments(schema, table, assignments)
+  var write = Write { row: RowName { table, name } }
+  for column, reference in declared.columns {
+    given = parse_given(schema, table, column, reference, typed.get(column) else "")
+    if given is not :blank { write.columns.push(Column { name: column, given }) }
+  }
 
-    // Otherwise two nodes could each move a row below the other's. A new row has none below it.
-    if not makes_new_row and schema.table(to.parent_table).rank >= declared.rank {
+  write
+}
+
+fn parse_update(schema: Schema, table: Str, name: Str, assignments: [Text]) -> Write {
+  claim if succeeds { is_as_declared(schema, table, result) }
+
+  declared = schema.table(table)
+  row = parse_row_name(schema, table, name)
+  columns = parse_assignments(schema, table, assignments).map((column, text) => {
+    reference = declared.columns[column]
+
+    // Otherwise two nodes could each move a row below the other's.
+    if reference is some(to) and schema.table(to.parent_table).rank >= declared.rank {
       fail Mistake { message: "{table}.{column} can't be updated, since it leads back to {table}" }
     }
 
-    if not value.is_empty() {
-      parent = parse_row_name(schema, to.parent_table, value)
-      update.parents.push(Parent { column, row: parent, policy: to.policy })
-    } else if to.is_optional {
-      update.values.push((column, ""))
-    } else {
-      fail Mistake { message: "a row of {table} needs {column}=ROW" }
-    }
-  }
+    Column { name: column, given: parse_given(schema, table, column, reference, text) }
+  })
 
-  update
+  Write { row, columns }
 }
 
-fn parse_assignments(schema: Schema, table: Str, assignments: [Text]) -> Map<Text, Text> {
+// This may give any reference, since it makes a new row, which has none below it.
+fn parse_reinsert(schema: Schema, table: Str, name: Str, assignments: [Text]) -> Write {
+  claim if succeeds { is_as_declared(schema, table, result) }
+
+  declared = schema.table(table)
+  row = parse_row_name(schema, table, name)
+  columns = parse_assignments(schema, table, assignments).map((column, text) => {
+    Column {
+      name: column,
+      given: parse_given(schema, table, column, declared.columns[column], text),
+    }
+  })
+
+  Write { row, columns }
+}
+
+// Reads the text that follows `COLUMN=`, which means the same in every kind of write.
+fn parse_given(schema: Schema, table: Str, column: Str, reference: Reference?, text: Str) -> Given {
+  if text.is_empty() {
+    if reference is some(to) and not to.is_optional {
+      fail Mistake { message: "a row of {table} needs {column}=ROW" }
+    }
+
+    return :blank
+  }
+
+  to = reference else return :text(text)
+  :parent(Box.of(parse_row_name(schema, to.parent_table, text)), to.policy)
+}
+
+fn parse_assignments(schema: Schema, table: Str, assignments: [Text]) -> Map<Str, Str> {
   columns = schema.table(table).columns
-  var given = Map<Text, Text>()
+  var typed = Map<Str, Str>()
   for assignment in assignments {
     (column, some(value)) = assignment.cut('=')
       else fail Mistake { message: "expected COLUMN=VALUE, but got {shlex.quote(assignment)}" }
@@ -211,10 +213,10 @@ fn parse_assignments(schema: Schema, table: Str, assignments: [Text]) -> Map<Tex
       fail Mistake { message: "{table} has no column called {column}" }
     }
 
-    if given.put(column, value) is not none { fail Mistake { message: "{column} is given twice" } }
+    if typed.put(column, value) is not none { fail Mistake { message: "{column} is given twice" } }
   }
 
-  given
+  typed
 }
 
 fn parse_row_name(schema: Schema, table: Str, word: Str) -> RowName {

@@ -24,15 +24,16 @@ fn mistake_in(line: Str) -> Text {
 
 test "an insert takes each reference's table and policy from its declaration" {
   customer = RowName { table: "customers", name: "ann", id: ChangeId { node: 1, number: 3 } }
-  row = NewRow {
-    table: "orders",
-    name: "o1",
-    parents: [Parent { column: "customer", row: customer, policy: :child_wins }],
-    values: [("item", "tea = #1")],
+  write = Write {
+    row: RowName { table: "orders", name: "o1" },
+    columns: [
+      Column { name: "item", given: :text("tea = #1") },
+      Column { name: "customer", given: :parent(Box.of(customer), :child_wins) },
+    ],
   }
 
   expect actions(`paris: insert orders o1 customer=ann@tokyo.3 item="tea = #1"`)
-    == [:insert(0, row)]
+    == [:insert(0, write)]
 }
 
 test "the other steps" {
@@ -76,10 +77,13 @@ test "an update sets texts and parents, and blanks texts and optional references
     tokyo: update orders o1@paris.2 item= customer=bob agent=
     """).steps
   bob = RowName { table: "customers", name: "bob" }
-  expect steps[0].action == :update(1, RowUpdate {
+  expect steps[0].action == :update(1, Write {
     row: RowName { table: "orders", name: "o1", id: ChangeId { node: 0, number: 2 } },
-    parents: [Parent { column: "customer", row: bob, policy: :child_wins }],
-    values: [("item", ""), ("agent", "")],
+    columns: [
+      Column { name: "item", given: :blank },
+      Column { name: "customer", given: :parent(Box.of(bob), :child_wins) },
+      Column { name: "agent", given: :blank },
+    ],
   })
 }
 
@@ -99,12 +103,13 @@ test "a mistake in an update is named" {
 test "a reinsert needs no columns, and can set or blank a reference that can't be updated" {
   row = RowName { table: "orders", name: "o1" }
   o2 = RowName { table: "orders", name: "o2" }
-  parent = Parent { column: "replaces", row: o2, policy: :deletion_wins }
-  expect actions("tokyo: reinsert orders o1") == [:reinsert(1, RowUpdate { row })]
+  parent = Column { name: "replaces", given: :parent(Box.of(o2), :deletion_wins) }
+  blanks = [Column { name: "replaces", given: :blank }, Column { name: "item", given: :blank }]
+  expect actions("tokyo: reinsert orders o1") == [:reinsert(1, Write { row })]
   expect actions("tokyo: reinsert orders o1 replaces=o2")
-    == [:reinsert(1, RowUpdate { row, parents: [parent] })]
+    == [:reinsert(1, Write { row, columns: [parent] })]
   expect actions("tokyo: reinsert orders o1 replaces= item=")
-    == [:reinsert(1, RowUpdate { row, values: [("replaces", ""), ("item", "")] })]
+    == [:reinsert(1, Write { row, columns: blanks })]
 }
 
 test "a mistake in a reinsert is named" {
@@ -124,12 +129,11 @@ test "of two mistakes, an insert names the one declared first, and other writes 
     == "a row of orders needs customer=ROW"
 }
 
-// Returns the values that an insert, an update or a reinsert gives, or none for a bad script.
-fn values_in(verb: Str, assignments: Str) -> List<(Text, Text)>? {
+// Returns the columns that an insert, an update or a reinsert gives, or none for a bad script.
+fn columns_in(verb: Str, assignments: Str) -> List<Column>? {
   script = parse("nodes a\ntable t x y\na: {verb} t r {assignments}") catch _ { return none }
   match script.steps[0].action {
-    :insert(_, row) => row.values
-    :update(_, update) | :reinsert(_, update) => update.values
+    :insert(_, write) | :update(_, write) | :reinsert(_, write) => write.columns
     else => panic("the step is a write")
   }
 }
@@ -142,10 +146,13 @@ test "a value is stored as it was typed or refused, and is never refused in quot
   endings = pieces.flat_map(first => pieces.map(second => first + second))
   for x in endings.map(ending => "O{ending}") {
     for y in endings.map(ending => "L{ending}") {
-      typed: List<(Text, Text)> = [("x", x), ("y", y)]
-      if values_in(verb, "x={x} y={y}") is some(stored) { expect stored == typed }
+      typed: List<Column> = [
+        Column { name: "x", given: :text(x) },
+        Column { name: "y", given: :text(y) },
+      ]
+      if columns_in(verb, "x={x} y={y}") is some(stored) { expect stored == typed }
       escaped = y.replace(`\`, `\\`).replace(`"`, `\"`)
-      expect values_in(verb, "x='{x.replace("'", `'"'"'`)}' \"y={escaped}\"") == typed
+      expect columns_in(verb, "x='{x.replace("'", `'"'"'`)}' \"y={escaped}\"") == typed
     }
   }
 }
