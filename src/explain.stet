@@ -59,7 +59,8 @@ spec fn tells_all_of_hidden(node: Node, row: ChangeId, reasons: [Reason]) -> Boo
 spec fn tells_all_of_link(node: Node, row: ChangeId, link: Link, reasons: [Reason]) -> Bool {
   (not node.view.hidden.has(link.parent) or reasons.has(:parent_hidden(link)))
     and every id, deletion in node.history.deletions {
-      if deletion.rows.has(link.parent) and view.loses_to(node.history, row, link, deletion) {
+      if deletion.rows.has(link.parent)
+          and view.link_loses_to_deletion(node.history, row, link, deletion) {
         reasons.has(:lost_clash(link, id))
       }
     }
@@ -149,24 +150,24 @@ fn why_hidden(node: Node, row: ChangeId) -> List<Reason> {
       tells_all_of_link(node, row, done, reasons)
     }
 
-    reasons.append(why_lost_through(node, row, link))
+    reasons.append(why_hidden_through(node, row, link))
   }
 
   reasons + why_deleted(node.history, row)
 }
 
-fn why_lost_through(node: Node, row: ChangeId, link: Link) -> List<Reason> {
+fn why_hidden_through(node: Node, row: ChangeId, link: Link) -> List<Reason> {
   claim tells_all_of_link(node, row, link, result)
 
   var reasons = List<Reason>()
   ids = node.history.deletions_of(link.parent).sorted()
   for at, id in ids {
     invariant every done in ids[..at] {
-      not view.loses_to(node.history, row, link, node.history.deletions[done])
+      not view.link_loses_to_deletion(node.history, row, link, node.history.deletions[done])
         or reasons.has(:lost_clash(link, done))
     }
 
-    if view.loses_to(node.history, row, link, node.history.deletions[id]) {
+    if view.link_loses_to_deletion(node.history, row, link, node.history.deletions[id]) {
       reasons.push(:lost_clash(link, id))
     }
   }

@@ -9,8 +9,8 @@ import ./history {
 }
 import ./updates
 import ./view {
-  View, follows_the_rules, has_references_intact, has_parent_in, is_deleted, loses_a_clash,
-  has_child_in, knows_the_children,
+  View, follows_the_rules, has_references_intact, has_parent_in, is_deleted,
+  row_loses_to_any_deletion, has_child_in, knows_the_children,
 }
 
 part proofs/node
@@ -128,7 +128,7 @@ pub fn Node.delete(edit self, target: ChangeId) {
   spec made = deletion
   @history.append(:delete(deletion))
   proof view.stays_right_elsewhere(old @history, @view, @history, news, [], [])
-  @view.update(@history, news)
+  @view.catch_up(@history, news)
   proof deletion_takes_effect(old self, made, @history, @view)
 }
 
@@ -210,7 +210,7 @@ pub fn Node.update(edit self, row: ChangeId, values: Map<Text, Value>) -> Change
   proof updates.draft_wins(old @history.updates, made, values, @history.updates)
   proof history.keeps_other_values(old @history, made, values, @history)
   proof view.stays_right_elsewhere(old @history, @view, @history, [], updated, former_parents)
-  @view.update(@history, [], updated, former_parents)
+  @view.catch_up(@history, [], updated, former_parents)
   proof update_takes_effect(old self, made, @history, @view)
   id
 }
@@ -250,5 +250,5 @@ pub fn Node.merge(edit self, take changes: List<Change>) {
 
   news = @history.ids_after(before)
   proof view.stays_right_elsewhere(old @history, @view, @history, news, updated, former_parents)
-  @view.update(@history, news, updated, former_parents)
+  @view.catch_up(@history, news, updated, former_parents)
 }

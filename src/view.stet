@@ -22,7 +22,7 @@ pub spec fn is_deleted(history: History, id: ChangeId) -> Bool {
 
 // The row has a parent that was deleted, neither that deletion nor the change that set the
 // reference knew of the other, and the deletion wins.
-pub spec fn loses_a_clash(history: History, row: ChangeId) -> Bool {
+pub spec fn row_loses_to_any_deletion(history: History, row: ChangeId) -> Bool {
   history.rows.has(row) and any link in history.links(row) {
     origin = history.origin(row, link.column)
     link.policy == :deletion_wins and any _, deletion in history.deletions {
@@ -34,15 +34,15 @@ pub spec fn loses_a_clash(history: History, row: ChangeId) -> Bool {
 }
 
 // The same, of one deletion.
-spec fn is_beaten_by(history: History, row: ChangeId, deletion: Deletion) -> Bool {
+spec fn row_loses_to_deletion(history: History, row: ChangeId, deletion: Deletion) -> Bool {
   any link in history.links(row) {
-    deletion.rows.has(link.parent) and loses_to(history, row, link, deletion)
+    deletion.rows.has(link.parent) and link_loses_to_deletion(history, row, link, deletion)
   }
 }
 
-spec fn loses_to_any(history: History, row: ChangeId, news: [ChangeId]) -> Bool {
+spec fn row_loses_to_news(history: History, row: ChangeId, news: [ChangeId]) -> Bool {
   any id in news {
-    history.deletions.get(id) is some(deletion) and is_beaten_by(history, row, deletion)
+    history.deletions.get(id) is some(deletion) and row_loses_to_deletion(history, row, deletion)
   }
 }
 
@@ -57,7 +57,7 @@ pub spec fn has_child_in(history: History, parent: ChangeId, ids: Set<ChangeId>)
 // A row is hidden just if it loses a clash or has a hidden parent.
 pub spec fn hides_the_losers(history: History, hidden: Set<ChangeId>) -> Bool {
   (every id in hidden { history.rows.has(id) }) and every id, _ in history.rows {
-    hidden.has(id) == (loses_a_clash(history, id) or has_parent_in(history, id, hidden))
+    hidden.has(id) == (row_loses_to_any_deletion(history, id) or has_parent_in(history, id, hidden))
   }
 }
 
@@ -126,26 +126,32 @@ fn View.stop_showing(edit self, row: ChangeId, links: [Link]) {
 }
 
 // Says whether a row that has this link loses to this deletion of its parent.
-pub fn loses_to(history: History, row: ChangeId, link: Link, deletion: Deletion) -> Bool {
+pub fn link_loses_to_deletion(
+  history: History,
+  row: ChangeId,
+  link: Link,
+  deletion: Deletion,
+) -> Bool {
   link.policy == :deletion_wins
     and history.origin(row, link.column).is_concurrent_with(deletion.stamp)
 }
 
 fn should_hide(history: History, hidden: Set<ChangeId>, row: ChangeId) -> Bool {
-  claim result == (loses_a_clash(history, row) or has_parent_in(history, row, hidden))
+  claim result == (row_loses_to_any_deletion(history, row) or has_parent_in(history, row, hidden))
 
-  history.links(row).any(link => hidden.has(link.parent) or has_lost(history, row, link))
+  history.links(row)
+    .any(link => hidden.has(link.parent) or link_loses_to_any_deletion(history, row, link))
 }
 
 // Says whether the row loses a clash with any deletion of this parent.
-fn has_lost(history: History, row: ChangeId, link: Link) -> Bool {
+fn link_loses_to_any_deletion(history: History, row: ChangeId, link: Link) -> Bool {
   claim result == any _, deletion in history.deletions {
-    deletion.rows.has(link.parent) and loses_to(history, row, link, deletion)
+    deletion.rows.has(link.parent) and link_loses_to_deletion(history, row, link, deletion)
   }
 
   link.policy == :deletion_wins
     and history.deletions_of(link.parent)
-      .any(id => loses_to(history, row, link, history.deletions[id]))
+      .any(id => link_loses_to_deletion(history, row, link, history.deletions[id]))
 }
 
 // Takes out rows that are about to be updated, and returns the parents that they may be leaving.
@@ -167,45 +173,51 @@ pub fn View.set_aside(edit self, history: History, rows: [ChangeId]) -> List<Cha
 
 // Returns the rows that lose a clash with any of the deletions among these changes. Earlier
 // deletions aren't looked at, since a row that's restored again and again may have thousands.
-fn losers_to(history: History, news: [ChangeId]) -> List<ChangeId> {
-  claim every row: ChangeId { result.has(row) == loses_to_any(history, row, news) }
+fn rows_losing_to_news(history: History, news: [ChangeId]) -> List<ChangeId> {
+  claim every row: ChangeId { result.has(row) == row_loses_to_news(history, row, news) }
 
   var losers = Set<ChangeId>()
   for at, id in news {
-    invariant every row: ChangeId { losers.has(row) == loses_to_any(history, row, news[..at]) }
+    invariant every row: ChangeId {
+      losers.has(row) == row_loses_to_news(history, row, news[..at])
+    }
 
     if history.deletions.get(id) is some(deletion) {
-      losers.extend(rows_beaten_by(history, deletion))
+      losers.extend(rows_losing_to_deletion(history, deletion))
     }
   }
 
   losers.into_list()
 }
 
-fn rows_beaten_by(history: History, deletion: Deletion) -> List<ChangeId> {
-  claim every row: ChangeId { result.has(row) == is_beaten_by(history, row, deletion) }
+fn rows_losing_to_deletion(history: History, deletion: Deletion) -> List<ChangeId> {
+  claim every row: ChangeId {
+    result.has(row) == row_loses_to_deletion(history, row, deletion)
+  }
 
   var beaten = List<ChangeId>()
   for at, parent in deletion.rows {
     invariant every row: ChangeId {
       beaten.has(row) == any link in history.links(row) {
-        deletion.rows[..at].has(link.parent) and loses_to(history, row, link, deletion)
+        deletion.rows[..at].has(link.parent)
+          and link_loses_to_deletion(history, row, link, deletion)
       }
     }
 
     beaten.append(history.children_of(parent).filter(child => {
-      history.links(child)
-        .any(link => link.parent == parent and loses_to(history, child, link, deletion))
+      history.links(child).any(
+        link => link.parent == parent and link_loses_to_deletion(history, child, link, deletion)
+      )
     }))
   }
 
   beaten
 }
 
-// Brings the view up to date. `news` has the ids of the changes that have come since it was right,
-// and `updated` the rows that were set aside. It starts from the rows that those concern, and only
-// follows references for as long as rows change.
-pub fn View.update(
+// Catches up with the history. `news` has the ids of the changes that have come since the view was
+// right, and `updated` the rows that were set aside to be updated. It starts from the rows that
+// those concern, and only follows references for as long as rows change.
+pub fn View.catch_up(
   edit self,
   history: History,
   news: [ChangeId],
@@ -218,8 +230,9 @@ pub fn View.update(
 
   inserted = news.filter(id => history.rows.has(id))
   deleted = history.rows_deleted_by(news)
-  (hid, freed) = @hide_the_losers(history, inserted + updated + losers_to(history, news))
-  may_go = former_parents + deleted + hid
+  suspects = inserted + updated + rows_losing_to_news(history, news)
+  HiddenAndFreed { newly_hidden, freed } = @hide_and_free(history, suspects)
+  may_go = former_parents + deleted + newly_hidden
   prove every id, _ in history.rows {
     may_go.has(id)
       or freed.has(id)
@@ -238,33 +251,31 @@ pub fn View.update(
   proof parents_are_lower(history)
 }
 
+data HiddenAndFreed { newly_hidden: List<ChangeId>, freed: List<ChangeId> }
+
 // Follows chains down from the suspects, and returns the rows that it hid and those that it freed.
-fn View.hide_the_losers(
-  edit self,
-  history: History,
-  suspects: [ChangeId],
-) -> (List<ChangeId>, List<ChangeId>) {
+fn View.hide_and_free(edit self, history: History, suspects: [ChangeId]) -> HiddenAndFreed {
   proved require hides_all_but(history, @hidden, suspects)
   claim hides_the_losers(history, @hidden)
   claim identical(@visible, old @visible) and identical(@children, old @children)
   claim every id: ChangeId {
-    @hidden.has(id) == (old @hidden).has(id) or result.0.has(id) or result.1.has(id)
+    @hidden.has(id) == (old @hidden).has(id) or result.newly_hidden.has(id) or result.freed.has(id)
   }
 
   // No row is hidden and then freed, or freed and then hidden, so no chain is followed twice.
-  claim every id in result.0 { @hidden.has(id) and not (old @hidden).has(id) }
-  claim every id in result.1 { not @hidden.has(id) and (old @hidden).has(id) }
+  claim every id in result.newly_hidden { @hidden.has(id) and not (old @hidden).has(id) }
+  claim every id in result.freed { not @hidden.has(id) and (old @hidden).has(id) }
 
   proof parents_are_lower(history)
-  var hid = List<ChangeId>(), freed = List<ChangeId>(), pending = Queue.new()
+  var newly_hidden = List<ChangeId>(), freed = List<ChangeId>(), pending = Queue.new()
   pending.add(history, suspects.filter(id => should_hide(history, @hidden, id) != @hidden.has(id)))
   while pending.pop() is some(id) {
     invariant is_queue_of(pending, history) and hides_all_but_waiting(history, @hidden, pending)
     invariant every row: ChangeId {
-      @hidden.has(row) == (old @hidden).has(row) or hid.has(row) or freed.has(row)
+      @hidden.has(row) == (old @hidden).has(row) or newly_hidden.has(row) or freed.has(row)
     }
 
-    invariant every row in hid {
+    invariant every row in newly_hidden {
       @hidden.has(row) and not (old @hidden).has(row) and is_final(history, @hidden, pending, row)
     }
 
@@ -274,7 +285,7 @@ fn View.hide_the_losers(
 
     if should_hide(history, @hidden, id) {
       if not @hidden.add(id) { continue }
-      hid.push(id)
+      newly_hidden.push(id)
     } else {
       if not @hidden.swap_remove(id) { continue }
       freed.push(id)
@@ -283,7 +294,7 @@ fn View.hide_the_losers(
     pending.add(history, history.children_of(id))
   }
 
-  (hid, freed)
+  HiddenAndFreed { newly_hidden, freed }
 }
 
 // Follows chains up from the pending rows, since one that comes or goes may do the same to a

@@ -7,7 +7,7 @@ type Story { history: History = History.new(), view: View = View.new() }
 fn Story.add(edit self, change: Change) {
   before = copy @history.version
   expect @history.add(change)
-  @view.update(@history, @history.ids_after(before))
+  @view.catch_up(@history, @history.ids_after(before))
 }
 
 fn Story.stamp(self, knowing: [ChangeId]) -> Stamp {
@@ -39,7 +39,7 @@ fn Story.delete(edit self, rows: [ChangeId]) -> ChangeId {
 // The view has to be the same whether the changes came one by one, or all at once.
 fn Story.shows(self, visible: [ChangeId], hidden: [ChangeId] = []) -> Bool {
   var at_once = View.new()
-  at_once.update(@history, @history.rows.keys())
+  at_once.catch_up(@history, @history.rows.keys())
   [@view, at_once].all(view => view.visible == Set.of(visible) and view.hidden == Set.of(hidden))
 }
 

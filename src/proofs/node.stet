@@ -22,10 +22,11 @@ proof fn insert_takes_effect(node: Node, row: Row, after: History, now: View) {
   }
 
   history.new_row_is_as_inserted(node.history, row, after)
-  prove not loses_a_clash(after, new) and not is_deleted(after, new)
+  prove not row_loses_to_any_deletion(after, new) and not is_deleted(after, new)
   prove not has_parent_in(after, new, now.hidden)
   prove every id, _ in node.history.rows {
-    now.hidden.has(id) == (loses_a_clash(after, id) or has_parent_in(after, id, now.hidden))
+    now.hidden.has(id)
+      == (row_loses_to_any_deletion(after, id) or has_parent_in(after, id, now.hidden))
   } by {
     view.is_judged_alike(node.history, node.view.hidden, after, now.hidden, id)
   }
@@ -133,7 +134,7 @@ proof fn update_takes_effect(node: Node, update: Update, after: History, now: Vi
 
 proof fn update_has_no_clash(node: Node, update: Update, after: History) {
   require adds_update(node, update, after)
-  claim moves_only(node, update.row, after) and not loses_a_clash(after, update.row)
+  claim moves_only(node, update.row, after) and not row_loses_to_any_deletion(after, update.row)
 
   prove every id, _ in after.rows {
     if id != update.row { history.have_same_links(node.history, after, id) }
@@ -145,13 +146,13 @@ proof fn update_has_no_clash(node: Node, update: Update, after: History) {
 }
 
 proof fn move_hides_no_more(node: Node, row: ChangeId, after: History) {
-  require moves_only(node, row, after), not loses_a_clash(after, row)
+  require moves_only(node, row, after), not row_loses_to_any_deletion(after, row)
   claim view.hides_the_losers(after, node.view.hidden)
 
   hidden = node.view.hidden
   prove every id, _ in after.rows {
     if id != row {
-      hidden.has(id) == (loses_a_clash(after, id) or has_parent_in(after, id, hidden))
+      hidden.has(id) == (row_loses_to_any_deletion(after, id) or has_parent_in(after, id, hidden))
     }
   } by {
     view.is_judged_alike(node.history, hidden, after, hidden, id)

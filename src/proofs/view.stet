@@ -1,9 +1,9 @@
-// Why an update only has to start from the rows that the news concerns, and the inductions behind
+// Why catching up only has to start from the rows that the news concerns, and the inductions behind
 // view's lemmas.
 part of view
 
 spec fn is_judged(history: History, hidden: Set<ChangeId>, id: ChangeId) -> Bool {
-  hidden.has(id) == (loses_a_clash(history, id) or has_parent_in(history, id, hidden))
+  hidden.has(id) == (row_loses_to_any_deletion(history, id) or has_parent_in(history, id, hidden))
 }
 
 spec fn hides_all_but(history: History, hidden: Set<ChangeId>, pending: [ChangeId]) -> Bool {
@@ -53,7 +53,7 @@ pub spec fn is_right_apart_from(
         (is_settled(history, view, id)
             or former_parents.has(id)
             or is_deleted_by(history, id, news))
-          and (is_judged(history, view.hidden, id) or loses_to_any(history, id, news))
+          and (is_judged(history, view.hidden, id) or row_loses_to_news(history, id, news))
       }
     }
 }
@@ -110,7 +110,7 @@ pub proof fn stays_right_elsewhere(
   }
 
   prove every id, _ in before.rows {
-    if not updated.has(id) and not loses_to_any(after, id, news) {
+    if not updated.has(id) and not row_loses_to_news(after, id, news) {
       is_judged(after, view.hidden, id)
     }
   } by {
@@ -130,10 +130,10 @@ pub proof fn is_judged_alike(
   require every link in a.links(row) { a_hidden.has(link.parent) == b_hidden.has(link.parent) }
   require every id, deletion in a.deletions { b.deletions.get(id) == deletion }
   require every id, deletion in b.deletions {
-    a.deletions.has(id) or not is_beaten_by(b, row, deletion)
+    a.deletions.has(id) or not row_loses_to_deletion(b, row, deletion)
   }
 
-  claim loses_a_clash(a, row) == loses_a_clash(b, row)
+  claim row_loses_to_any_deletion(a, row) == row_loses_to_any_deletion(b, row)
   claim has_parent_in(a, row, a_hidden) == has_parent_in(b, row, b_hidden)
 }
 
