@@ -1,6 +1,7 @@
 // Finds why each row was restored or hidden. The reasons and their order depend only on which
 // changes a node has, and not on the order in which they came.
 import ./change { ChangeId, Link }
+import ./clash { link_loses_to_deletion }
 import ./history { History }
 import ./node { Node }
 import ./view { is_deleted }
@@ -60,7 +61,7 @@ spec fn tells_all_of_link(node: Node, row: ChangeId, link: Link, reasons: [Reaso
   (not node.view.hidden.has(link.parent) or reasons.has(:parent_hidden(link)))
     and every id, deletion in node.history.deletions {
       if deletion.rows.has(link.parent)
-          and view.link_loses_to_deletion(node.history, row, link, deletion) {
+          and link_loses_to_deletion(node.history, row, link, deletion) {
         reasons.has(:lost_clash(link, id))
       }
     }
@@ -163,11 +164,11 @@ fn why_hidden_through(node: Node, row: ChangeId, link: Link) -> List<Reason> {
   ids = node.history.deletions_of(link.parent).sorted()
   for at, id in ids {
     invariant every done in ids[..at] {
-      not view.link_loses_to_deletion(node.history, row, link, node.history.deletions[done])
+      not link_loses_to_deletion(node.history, row, link, node.history.deletions[done])
         or reasons.has(:lost_clash(link, done))
     }
 
-    if view.link_loses_to_deletion(node.history, row, link, node.history.deletions[id]) {
+    if link_loses_to_deletion(node.history, row, link, node.history.deletions[id]) {
       reasons.push(:lost_clash(link, id))
     }
   }

@@ -3,14 +3,15 @@ import ./change {
   Assignment, Change, ChangeId, Content, Deletion, NodeId, Rank, Row, Stamp, Update, Value,
 }
 import ./children { points_to }
+import ./clash { row_loses_to_any_deletion }
 import ./history {
   History, adds_only, has_change, have_same_changes, have_same_values, height, holds,
   is_consistent_with, is_in_order_for, keeps_every_change, takes_only,
 }
 import ./updates
 import ./view {
-  View, follows_the_rules, has_references_intact, has_parent_in, is_deleted,
-  row_loses_to_any_deletion, has_child_in, knows_the_children,
+  View, follows_the_rules, has_references_intact, has_parent_in, is_deleted, has_child_in,
+  knows_the_children,
 }
 
 part proofs/node

@@ -1,7 +1,11 @@
 // Works out which rows are visible, from a node's changes alone. A row that isn't visible is either
 // deleted or *hidden*, which means that it lost a clash, or that one of its ancestors did.
-import ./change { ChangeId, Deletion, Link }
+import ./change { ChangeId, Link }
 import ./children { Children, has_child, points_to }
+import ./clash {
+  link_loses_to_any_deletion, row_loses_to_any_deletion, row_loses_to_deletion, row_loses_to_news,
+  rows_losing_to_news,
+}
 import ./history {
   History, have_same_changes, height, is_deleted_by, keeps_every_change, parents_are_lower,
   lists_the_news,
@@ -18,32 +22,6 @@ pub type View {
 
 pub spec fn is_deleted(history: History, id: ChangeId) -> Bool {
   any _, deletion in history.deletions { deletion.rows.has(id) }
-}
-
-// The row has a parent that was deleted, neither that deletion nor the change that set the
-// reference knew of the other, and the deletion wins.
-pub spec fn row_loses_to_any_deletion(history: History, row: ChangeId) -> Bool {
-  history.rows.has(row) and any link in history.links(row) {
-    origin = history.origin(row, link.column)
-    link.policy == :deletion_wins and any _, deletion in history.deletions {
-      deletion.rows.has(link.parent)
-        and not deletion.stamp.seen.has(origin.id)
-        and not origin.seen.has(deletion.stamp.id)
-    }
-  }
-}
-
-// The same, of one deletion.
-spec fn row_loses_to_deletion(history: History, row: ChangeId, deletion: Deletion) -> Bool {
-  any link in history.links(row) {
-    deletion.rows.has(link.parent) and link_loses_to_deletion(history, row, link, deletion)
-  }
-}
-
-spec fn row_loses_to_news(history: History, row: ChangeId, news: [ChangeId]) -> Bool {
-  any id in news {
-    history.deletions.get(id) is some(deletion) and row_loses_to_deletion(history, row, deletion)
-  }
 }
 
 pub spec fn has_parent_in(history: History, row: ChangeId, ids: Set<ChangeId>) -> Bool {
@@ -125,33 +103,11 @@ fn View.stop_showing(edit self, row: ChangeId, links: [Link]) {
   @children.remove(row, links)
 }
 
-// Says whether a row that has this link loses to this deletion of its parent.
-pub fn link_loses_to_deletion(
-  history: History,
-  row: ChangeId,
-  link: Link,
-  deletion: Deletion,
-) -> Bool {
-  link.policy == :deletion_wins
-    and history.origin(row, link.column).is_concurrent_with(deletion.stamp)
-}
-
 fn should_hide(history: History, hidden: Set<ChangeId>, row: ChangeId) -> Bool {
   claim result == (row_loses_to_any_deletion(history, row) or has_parent_in(history, row, hidden))
 
   history.links(row)
     .any(link => hidden.has(link.parent) or link_loses_to_any_deletion(history, row, link))
-}
-
-// Says whether the row loses a clash with any deletion of this parent.
-fn link_loses_to_any_deletion(history: History, row: ChangeId, link: Link) -> Bool {
-  claim result == any _, deletion in history.deletions {
-    deletion.rows.has(link.parent) and link_loses_to_deletion(history, row, link, deletion)
-  }
-
-  link.policy == :deletion_wins
-    and history.deletions_of(link.parent)
-      .any(id => link_loses_to_deletion(history, row, link, history.deletions[id]))
 }
 
 // Takes out rows that are about to be updated, and returns the parents that they may be leaving.
@@ -169,49 +125,6 @@ pub fn View.set_aside(edit self, history: History, rows: [ChangeId]) -> List<Cha
   }
 
   parents
-}
-
-// Returns the rows that lose a clash with any of the deletions among these changes. Earlier
-// deletions aren't looked at, since a row that's restored again and again may have thousands.
-fn rows_losing_to_news(history: History, news: [ChangeId]) -> List<ChangeId> {
-  claim every row: ChangeId { result.has(row) == row_loses_to_news(history, row, news) }
-
-  var losers = Set<ChangeId>()
-  for at, id in news {
-    invariant every row: ChangeId {
-      losers.has(row) == row_loses_to_news(history, row, news[..at])
-    }
-
-    if history.deletions.get(id) is some(deletion) {
-      losers.extend(rows_losing_to_deletion(history, deletion))
-    }
-  }
-
-  losers.into_list()
-}
-
-fn rows_losing_to_deletion(history: History, deletion: Deletion) -> List<ChangeId> {
-  claim every row: ChangeId {
-    result.has(row) == row_loses_to_deletion(history, row, deletion)
-  }
-
-  var beaten = List<ChangeId>()
-  for at, parent in deletion.rows {
-    invariant every row: ChangeId {
-      beaten.has(row) == any link in history.links(row) {
-        deletion.rows[..at].has(link.parent)
-          and link_loses_to_deletion(history, row, link, deletion)
-      }
-    }
-
-    beaten.append(history.children_of(parent).filter(child => {
-      history.links(child).any(
-        link => link.parent == parent and link_loses_to_deletion(history, child, link, deletion)
-      )
-    }))
-  }
-
-  beaten
 }
 
 // Catches up with the history. `news` has the ids of the changes that have come since the view was

@@ -1,4 +1,4 @@
-import ./change { Change, Content, Policy, Row, Stamp, Version }
+import ./change { Change, Content, Deletion, Policy, Row, Stamp, Version }
 
 // Builds a history in which each change is made by a node of its own, knowing of just the changes
 // that it names and those that they knew of.
