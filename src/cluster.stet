@@ -2,11 +2,12 @@
 import ./change { Change, ChangeId, Content, NodeId, Value }
 import ./gossip { Message, is_causal, is_sound }
 import ./history {
-  History, adds_only, agree, builds_on, change_at, depth, has_change, have_same_changes,
-  have_same_values, holds, is_in_order_for, keeps_every_change, names_row, takes_only,
+  History, adds_only, agree, change_at, has_change, have_same_changes, have_same_values, holds,
+  keeps_every_change, names_row, takes_only,
 }
 import ./network { Envelope, Faults, Network }
 import ./node { Node, gains_only, is_next_stamp, shows_the_parents }
+import ./replies { builds_on, depth }
 
 part proofs/cluster
 

@@ -1,4 +1,5 @@
 import ./change { Content, Policy }
+import ./replies
 
 fn link(column: Str, parent: ChangeId, policy: Policy) -> Link { Link { column, parent, policy } }
 
@@ -11,7 +12,9 @@ fn Node.remove(edit self, row: ChangeId) -> ChangeId {
   ChangeId { node: @id, number: @history.version.count(@id) }
 }
 
-fn Node.pull(edit self, other: Node) { @merge(other.history.changes_after(@history.version)) }
+fn Node.pull(edit self, other: Node) {
+  @merge(replies.changes_after(other.history, @history.version))
+}
 
 // Has each of several nodes delete these rows, unknown to the others, and then tells `node`.
 fn delete_elsewhere(edit node: Node, start: Node, rows: [ChangeId]) -> List<List<ChangeId>> {

@@ -3,12 +3,12 @@
 // round, and a late or repeated one is harmless, since the node that asked still has all that it
 // had then.
 import ./change { Change, ChangeId, NodeId, Version }
-import ./history {
-  History, agree, builds_on, change_at, depth, has_change, has_id, holds, is_consistent_with,
-  is_in_order_for, is_sorted_by_depth, keeps_every_change, lists_the_rest, names_row, takes_only,
-}
+import ./history { History, agree, change_at, has_change, holds, keeps_every_change, takes_only }
 import ./network { Envelope }
 import ./node { Node }
+import ./replies {
+  builds_on, depth, has_id, is_consistent_with, is_in_order_for, is_sorted_by_depth, lists_the_rest,
+}
 
 part proofs/gossip
 
@@ -98,7 +98,7 @@ pub fn receive(edit node: Node, take envelope: Envelope<Message>) -> Envelope<Me
 
   match take envelope.message {
     :have(version) => {
-      changes = node.history.changes_after(version)
+      changes = replies.changes_after(node.history, version)
       if changes.is_empty() { return none }
       Envelope { from: node.id, to: envelope.from, message: :changes(changes) }
     }

@@ -168,33 +168,10 @@ pub spec fn names_row(change: Change, id: ChangeId) -> Bool {
   }
 }
 
-// The change can't be taken before the one that has this id.
-pub spec fn builds_on(change: Change, id: ChangeId) -> Bool {
-  stamp = change.stamp()
-  is_earlier = id.node == stamp.id.node and id.number < stamp.id.number
-  names_row(change, id) or (id.number > 0 and (is_earlier or stamp.seen.has(id)))
-}
-
-// All that each change builds on is in the history, or earlier in the list.
-pub spec fn is_in_order_for(history: History, changes: [Change]) -> Bool {
-  every at, change in changes {
-    change.stamp().id.number > 0 and every id: ChangeId {
-      if builds_on(change, id) { has_change(history, id) or has_id(changes[..at], id) }
-    }
-  }
-}
-
 // No id stands for one change here and another there.
 pub spec fn agree(a: History, b: History) -> Bool {
   every id: ChangeId {
     if has_change(a, id) and has_change(b, id) { change_at(a, id) == change_at(b, id) }
-  }
-}
-
-// The changes could all have come from one history that agrees with this one.
-pub spec fn is_consistent_with(history: History, changes: [Change]) -> Bool {
-  any source: History {
-    agree(source, history) and every change in changes { holds(source, change) }
   }
 }
 
@@ -379,29 +356,6 @@ fn list_under(edit lists: IdsByRow, rows: [ChangeId], id: ChangeId) {
   }
 }
 
-// How many changes its author had when it was made.
-pub spec fn depth(change: Change) -> Int { change.stamp().seen.counts.sum() }
-
-pub spec fn has_id(changes: [Change], id: ChangeId) -> Bool {
-  any change in changes { change.stamp().id == id }
-}
-
-// The list has just those of the history's changes that the version lacks.
-pub spec fn lists_the_rest(history: History, version: Version, changes: [Change]) -> Bool {
-  (every change in changes {
-    holds(history, change) and not version.has(change.stamp().id)
-  })
-    and every id: ChangeId {
-      if has_change(history, id) { version.has(id) or has_id(changes, id) }
-    }
-}
-
-pub spec fn is_sorted_by_depth(changes: [Change]) -> Bool {
-  every i, change in changes {
-    every j in 0..i { depth(changes[j]) <= depth(change) }
-  }
-}
-
 // Returns the ids of the changes that someone at this version lacks.
 pub fn History.ids_after(self, version: Version) -> List<ChangeId> {
   claim every id: ChangeId {
@@ -443,22 +397,4 @@ pub fn History.rows_deleted_by(self, ids: [ChangeId]) -> List<ChangeId> {
   }
 
   rows
-}
-
-fn History.change(self, id: ChangeId) -> Change {
-  if @rows.get(id) is some(row) { return :insert(row) }
-  if @updates.by_id.get(id) is some(update) { return :update(update) }
-  :delete(@deletions[id])
-}
-
-// Returns what someone at this version lacks, in an order in which they can add it all.
-pub fn History.changes_after(self, version: Version) -> List<Change> {
-  claim lists_the_rest(self, version, result) and is_sorted_by_depth(result)
-
-  var changes = @ids_after(version).map(id => @change(id))
-  prove lists_the_rest(self, version, changes)
-
-  // A change's author had more changes than the author of any of those had.
-  changes.sort_by(change => change.stamp().seen.total())
-  changes
 }

@@ -7,7 +7,7 @@ fn stamp(node: NodeId, number: Size, seen: List<Size>) -> Stamp {
 const ann = ChangeId { node: 0, number: 1 }
 
 // Node 0 inserts a customer, node 1 deletes her, and node 0, knowing that, inserts an order.
-fn three_changes() -> List<Change> {
+pub fn three_changes() -> List<Change> {
   link = Link { column: "customer", parent: ann, policy: :child_wins }
   [
     :insert(Row { stamp: stamp(0, 1, []), content: Content { table: "customers", name: "ann" } }),
@@ -34,15 +34,6 @@ test "a row whose parent is unknown is never taken" {
   content = Content { table: "orders", name: "o1", links: [link] }
   var history = History.new()
   expect not history.add(:insert(Row { stamp: stamp(1, 1, []), content }))
-}
-
-test "a peer gets just what it lacks, causes first" {
-  changes = three_changes()
-  var history = History.new()
-  for change in changes { expect history.add(change) }
-  expect history.changes_after(Version {}) == changes
-  expect history.changes_after(Version { counts: [1] }) == changes[1..]
-  expect history.changes_after(Version { counts: [2, 1, 7] }).is_empty()
 }
 
 test "a row's deletions can be looked up" {

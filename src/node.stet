@@ -6,8 +6,9 @@ import ./children { points_to }
 import ./clash { row_loses_to_any_deletion }
 import ./history {
   History, adds_only, has_change, have_same_changes, have_same_values, height, holds,
-  is_consistent_with, is_in_order_for, keeps_every_change, takes_only,
+  keeps_every_change, takes_only,
 }
+import ./replies { is_consistent_with, is_in_order_for }
 import ./updates
 import ./view {
   View, follows_the_rules, has_references_intact, has_parent_in, is_deleted, has_child_in,
@@ -243,7 +244,7 @@ pub fn Node.merge(edit self, take changes: List<Change>) {
     }
 
     proof if are_in_order {
-      history.next_is_ready(old @history, old changes, at, @history)
+      replies.next_is_ready(old @history, old changes, at, @history)
     }
 
     _ = @history.add(change)

@@ -16,8 +16,8 @@ fn Node.names(self) -> List<Text> {
 }
 
 fn exchange(edit a: Node, edit b: Node) {
-  a.merge(b.history.changes_after(a.history.version))
-  b.merge(a.history.changes_after(b.history.version))
+  a.merge(replies.changes_after(b.history, a.history.version))
+  b.merge(replies.changes_after(a.history, b.history.version))
   expect a.view == b.view
 }
 
@@ -75,7 +75,9 @@ fn Node.move(edit self, row: ChangeId, parent: ChangeId, policy: Policy) {
   ]))
 }
 
-fn Node.pull(edit self, other: Node) { @merge(other.history.changes_after(@history.version)) }
+fn Node.pull(edit self, other: Node) {
+  @merge(replies.changes_after(other.history, @history.version))
+}
 
 test "a deletion takes the rows that were moved in, and not those that were moved out" {
   var node = Node.new(0)

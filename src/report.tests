@@ -1,4 +1,5 @@
 import ./change { Policy }
+import ./replies
 import ./script
 
 fn family_schema() -> Schema {
@@ -24,7 +25,9 @@ fn Node.add(
   @insert(content)
 }
 
-fn Node.pull(edit self, other: Node) { @merge(other.history.changes_after(@history.version)) }
+fn Node.pull(edit self, other: Node) {
+  @merge(replies.changes_after(other.history, @history.version))
+}
 
 test "rows are sorted by name, and a shared name has its id" {
   var paris = Node.new(0), tokyo = Node.new(1)
