@@ -2,9 +2,8 @@
 // changes a node has, and not on the order in which they came.
 import ./change { ChangeId, Link }
 import ./clash { link_loses_to_deletion }
-import ./history { History }
+import ./history { History, is_deleted }
 import ./node { Node }
-import ./view { is_deleted }
 
 part proofs/explain
 

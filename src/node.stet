@@ -5,14 +5,13 @@ import ./change {
 import ./children { points_to }
 import ./clash { row_loses_to_any_deletion }
 import ./history {
-  History, adds_only, has_change, have_same_changes, have_same_values, height, holds,
+  History, adds_only, has_change, have_same_changes, have_same_values, height, holds, is_deleted,
   keeps_every_change, takes_only,
 }
 import ./replies { is_consistent_with, is_in_order_for }
 import ./updates
 import ./view {
-  View, follows_the_rules, has_references_intact, has_parent_in, is_deleted, has_child_in,
-  knows_the_children,
+  View, follows_the_rules, has_references_intact, has_parent_in, has_child_in, knows_the_children,
 }
 
 part proofs/node

@@ -7,8 +7,8 @@ import ./clash {
   rows_losing_to_news,
 }
 import ./history {
-  History, have_same_changes, height, is_deleted_by, keeps_every_change, parents_are_lower,
-  lists_the_news,
+  History, have_same_changes, height, is_deleted, is_deleted_by, keeps_every_change,
+  parents_are_lower, lists_the_news,
 }
 import ./queue { Queue, is_queue_of, is_waiting }
 
@@ -18,10 +18,6 @@ pub type View {
   pub readonly visible: Set<ChangeId> = Set(),
   pub readonly hidden: Set<ChangeId> = Set(),
   pub readonly children: Children = Children.new(),  // This has just the visible rows.
-}
-
-pub spec fn is_deleted(history: History, id: ChangeId) -> Bool {
-  any _, deletion in history.deletions { deletion.rows.has(id) }
 }
 
 pub spec fn has_parent_in(history: History, row: ChangeId, ids: Set<ChangeId>) -> Bool {

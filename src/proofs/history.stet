@@ -12,16 +12,6 @@ proof fn fewer_of_each(fewer: [Size], more: [Size]) {
   }
 }
 
-// Orders rows by rank, and then by when they arrived.
-pub spec fn height(history: History, id: ChangeId) -> Int {
-  claim 0 <= result < height_limit()
-
-  at = history.rows.position(id) else return 0
-  history.rows[id].content.rank * (1 << 57) + at
-}
-
-pub spec fn height_limit() -> Int { (1 << 57) * (1 << 57) }
-
 pub proof fn parents_are_lower(history: History) {
   claim every id: ChangeId {
     every link in history.links(id) {
