@@ -86,12 +86,16 @@ pub fn History.children_of(self, parent: ChangeId) -> List<ChangeId> {
   @children.of(parent)
 }
 
-// A parent is always lower than its children.
+// A row's position is a Size, which is at most 2^56. So with this much between one rank and the
+// next, position only decides between rows of the same rank. Any height still fits in an i128.
+const height_per_rank = 1 << 57
+
+// Orders rows by rank, and then by when they arrived. A parent is always lower than its children.
 pub fn History.height_of(self, row: ChangeId) -> i128 {
   claim result == height(self, row)
 
   at = @rows.position(row) else return 0
-  i128(@rows.value_at(at).content.rank) * (1 << 57) + at
+  i128(@rows.value_at(at).content.rank) * height_per_rank + at
 }
 
 // Returns the deletions that list this row, in the order that they arrived.

@@ -33,10 +33,11 @@ pub spec fn height(history: History, id: ChangeId) -> Int {
   claim 0 <= result < height_limit()
 
   at = history.rows.position(id) else return 0
-  history.rows[id].content.rank * (1 << 57) + at
+  history.rows[id].content.rank * height_per_rank + at
 }
 
-pub spec fn height_limit() -> Int { (1 << 57) * (1 << 57) }
+// A rank is a Size too, so it's also below `height_per_rank`.
+pub spec fn height_limit() -> Int { height_per_rank * height_per_rank }
 
 // --- Whether a history can take a change ---
 
