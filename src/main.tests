@@ -4,7 +4,12 @@ import ./model_script { ModelScript }
 
 const offices: [u8] = embed "../examples/offices.txt"
 
-fn with_tool(scene: fn()) { scenarios.run(main, autostart: false, files: [], scene) }
+// Runs the command with this script as its standard input.
+fn run_script(input: [u8], arguments: Str = "") -> CommandResult {
+  var outcome: CommandResult? = none
+  scenarios.run(main, autostart: false, () => { outcome = run_command(arguments, input: input) })
+  outcome else panic("the scene runs")
+}
 
 // This has six lines, and leaves both nodes showing one customer.
 const shop = """
@@ -16,7 +21,7 @@ const shop = """
   sync
   """
 
-fn run_shop(steps: [Str]) -> CommandResult { run_command("", input: "{shop}\n{steps.join("\n")}") }
+fn run_shop(steps: [Str]) -> CommandResult { run_script("{shop}\n{steps.join("\n")}") }
 
 test "the offices end up the same, whatever the network does" (faults: Faults, seed: Int)
     with scenarios {
@@ -54,11 +59,11 @@ test "the offices end up the same, whatever the network does" (faults: Faults, s
 
     """
 
-  with_tool(() => expect run_command(arguments, input: offices) == CommandResult { stdout })
+  expect run_script(offices, arguments) == CommandResult { stdout }
 }
 
 fn expect_as_modeled(modeled: ModelScript, arguments: Str) {
-  expect run_command(arguments, input: modeled.lines.join("\n")) == CommandResult {
+  expect run_script(modeled.lines.join("\n"), arguments) == CommandResult {
     exit_code: if modeled.refusals.is_empty() { 0 } else { 1 },
     stdout: modeled.printed.join("\n"),
     stderr: modeled.refusals.join(""),
@@ -76,18 +81,16 @@ test "a random script prints just what the model says, whatever the network does
     "--seed={seed} --loss {faults.loss} --duplication {faults.duplication} --delay {faults.delay}"
   (has_updates, has_reinserts) = each((false, false), (true, false), (true, true))
   modeled = ModelScript.new(seed, node_count, 30, has_updates, has_reinserts)
-  with_tool(() => expect_as_modeled(modeled, arguments))
+  expect_as_modeled(modeled, arguments)
 }
 
 test "long scripts with many clashes print just what the model says" with scenarios {
   var printed = ""
-  with_tool(
-    () => for seed in 0..60 {
-      modeled = ModelScript.new(seed, 2 + seed % 4, 100)
-      expect_as_modeled(modeled, "--seed {seed}")
-      printed.add(modeled.printed.join(""))
-    }
-  )
+  for seed in 0..60 {
+    modeled = ModelScript.new(seed, 2 + seed % 4, 100)
+    expect_as_modeled(modeled, "--seed {seed}")
+    printed.add(modeled.printed.join(""))
+  }
 
   // The scripts are only of use while they reach every kind of reason.
   for words in [
@@ -99,13 +102,11 @@ test "long scripts with many clashes print just what the model says" with scenar
 
 test "long scripts with many updates print just what the model says" with scenarios {
   var printed = ""
-  with_tool(
-    () => for seed in 0..60 {
-      modeled = ModelScript.new(seed, 2 + seed % 4, 200, has_updates: true)
-      expect_as_modeled(modeled, "--seed {seed}")
-      printed.add(modeled.printed.join(""))
-    }
-  )
+  for seed in 0..60 {
+    modeled = ModelScript.new(seed, 2 + seed % 4, 200, has_updates: true)
+    expect_as_modeled(modeled, "--seed {seed}")
+    printed.add(modeled.printed.join(""))
+  }
 
   for words in [
     "moved it while",
@@ -122,14 +123,12 @@ test "long scripts with many updates print just what the model says" with scenar
 test "long scripts with many reinserts print just what the model says" with scenarios {
   has_updates = each(false, true)
   var accepted = 0, refusals = ""
-  with_tool(
-    () => for seed in 0..30 {
-      modeled = ModelScript.new(seed, 2 + seed % 4, 150, has_updates, has_reinserts: true)
-      expect_as_modeled(modeled, "--seed {seed}")
-      accepted += modeled.lines.count(line => line.contains("reinsert")) - modeled.refusals.size
-      refusals.add(modeled.refusals.join(""))
-    }
-  )
+  for seed in 0..30 {
+    modeled = ModelScript.new(seed, 2 + seed % 4, 150, has_updates, has_reinserts: true)
+    expect_as_modeled(modeled, "--seed {seed}")
+    accepted += modeled.lines.count(line => line.contains("reinsert")) - modeled.refusals.size
+    refusals.add(modeled.refusals.join(""))
+  }
 
   expect accepted > 100
   for words in ["already shows", "the old row's"] { expect refusals.count(words) > 20 }
@@ -143,7 +142,7 @@ test "each of a row's references has its own policy and its own column" with sce
 
   is_swapped = each(false, true)
   if is_swapped { references.reverse() }
-  script_text = """
+  input = """
     nodes paris tokyo
     table orders
     table products
@@ -189,11 +188,11 @@ test "each of a row's references has its own policy and its own column" with sce
 
     """
 
-  with_tool(() => expect run_command("", input: script_text) == CommandResult { stdout })
+  expect run_script(input) == CommandResult { stdout }
 }
 
 test "a child that points to a restored parent twice doesn't give one reason twice" with scenarios {
-  script_text = """
+  input = """
     nodes paris tokyo
     table customers
     table orders
@@ -222,92 +221,82 @@ test "a child that points to a restored parent twice doesn't give one reason twi
       orders o2 needs it, since tokyo added that row meanwhile, and orders.receiver is child-wins
     """
 
-  with_tool(() => expect run_command("", input: script_text).stdout.contains("\n{explanation}\n\n"))
+  expect run_script(input).stdout.contains("\n{explanation}\n\n")
 }
 
 test "nodes that differ are printed apart" with scenarios {
-  script_text = "nodes a b c\ntable t\ncut b\na: insert t row\nsync\nshow\nshow b"
+  input = "nodes a b c\ntable t\ncut b\na: insert t row\nsync\nshow\nshow b"
   stdout = "== Line 6: a, c ==\n\nt\n-\nrow\n\n== Line 6: b ==\n\nt\n-\n(no rows)\n\n"
     + "== Line 7: b ==\n\nt\n-\n(no rows)\n"
-  with_tool(() => expect run_command("", input: script_text) == CommandResult { stdout })
+  expect run_script(input) == CommandResult { stdout }
 }
 
 test "a change takes two rounds to cross a perfect network" with scenarios {
-  script_text = "nodes a b\ntable t\na: insert t row\ntick\nb: delete t row\ntick\nb: delete t row\nstats\nshow b"
-  with_tool(() => {
-    expect run_command("--loss 0 --duplication 0 --delay 0", input: script_text) == CommandResult {
-      exit_code: 1,
-      stdout: "Network: 2 rounds, 6 messages, 0 cut off, 0 lost, 0 duplicated, 0 delays\n"
-        + "\n== Line 9: b ==\n\nt\n-\n(no rows)\n",
-      stderr: "intact: line 5: b refused, since it doesn't show t row\n",
-    }
-  })
+  input = "nodes a b\ntable t\na: insert t row\ntick\nb: delete t row\ntick\nb: delete t row\nstats\nshow b"
+  expect run_script(input, "--loss 0 --duplication 0 --delay 0") == CommandResult {
+    exit_code: 1,
+    stdout: "Network: 2 rounds, 6 messages, 0 cut off, 0 lost, 0 duplicated, 0 delays\n"
+      + "\n== Line 9: b ==\n\nt\n-\n(no rows)\n",
+    stderr: "intact: line 5: b refused, since it doesn't show t row\n",
+  }
 }
 
 test "a refused write changes nothing, and the run goes on" with scenarios {
-  with_tool(() => {
-    outcome = run_shop([
-      "tokyo: insert customers ann",
-      "tokyo: insert orders o1 customer=bob",
-      "tokyo: delete customers ann@tokyo.1",
-      "show",
-    ])
+  outcome = run_shop([
+    "tokyo: insert customers ann",
+    "tokyo: insert orders o1 customer=bob",
+    "tokyo: delete customers ann@tokyo.1",
+    "show",
+  ])
 
-    expect outcome.exit_code == 1
-    expect outcome.stdout == run_shop(["", "", "", "show"]).stdout
-    expect outcome.stderr == """
-      intact: line 7: tokyo refused, since it already shows customers ann
-      intact: line 8: tokyo refused, since it doesn't show customers bob
-      intact: line 9: tokyo refused, since it doesn't show customers ann@tokyo.1
+  expect outcome.exit_code == 1
+  expect outcome.stdout == run_shop(["", "", "", "show"]).stdout
+  expect outcome.stderr == """
+    intact: line 7: tokyo refused, since it already shows customers ann
+    intact: line 8: tokyo refused, since it doesn't show customers bob
+    intact: line 9: tokyo refused, since it doesn't show customers ann@tokyo.1
 
-      """
-  })
+    """
 }
 
 test "a name that two nodes used needs its id, until only one such row is visible" with scenarios {
-  with_tool(() => {
-    outcome = run_shop([
-      "paris: insert customers bob",
-      "tokyo: insert customers bob",
-      "sync",
-      "tokyo: delete customers bob",
-      "tokyo: delete customers bob@paris.2",
-      "tokyo: insert orders o1 customer=bob",
-      "show tokyo",
-    ])
+  outcome = run_shop([
+    "paris: insert customers bob",
+    "tokyo: insert customers bob",
+    "sync",
+    "tokyo: delete customers bob",
+    "tokyo: delete customers bob@paris.2",
+    "tokyo: insert orders o1 customer=bob",
+    "show tokyo",
+  ])
 
-    expect outcome.stderr
-      == "intact: line 10: tokyo refused, since customers bob could be bob@paris.2 or bob@tokyo.1\n"
-    expect outcome.stdout.contains("\no1      bob@tokyo.1\n")
-      and not outcome.stdout.contains("bob@paris")
-  })
+  expect outcome.stderr
+    == "intact: line 10: tokyo refused, since customers bob could be bob@paris.2 or bob@tokyo.1\n"
+  expect outcome.stdout.contains("\no1      bob@tokyo.1\n")
+    and not outcome.stdout.contains("bob@paris")
 }
 
 test "a name can be used again, and its old children stay deleted" with scenarios {
-  with_tool(() => {
-    outcome = run_shop([
-      "paris: insert orders o1 customer=ann",
-      "paris: delete customers ann",
-      "paris: insert customers ann",
-      "sync",
-      "show",
-    ])
+  outcome = run_shop([
+    "paris: insert orders o1 customer=ann",
+    "paris: delete customers ann",
+    "paris: insert customers ann",
+    "sync",
+    "show",
+  ])
 
-    expect outcome.exit_code == 0 and outcome.stdout.contains("\nann@paris.4\n")
-    expect not outcome.stdout.contains("o1")
-  })
+  expect outcome.exit_code == 0 and outcome.stdout.contains("\nann@paris.4\n")
+  expect not outcome.stdout.contains("o1")
 }
 
 test "bad input stops the command before any step runs" with scenarios {
-  with_tool(() => {
-    expect run_shop(["show", "cut lima"])
-      == CommandResult { exit_code: 2, stderr: "intact: line 8: there's no node called lima\n" }
-    expect run_command("", input: [0xff])
-      == CommandResult { exit_code: 2, stderr: "intact: the script isn't UTF-8\n" }
-    expect run_command("x")
-      == CommandResult { exit_code: 2, stderr: "intact: \"x\": no such file or folder\n" }
-    expect run_command("--loss 100", input: offices).exit_code == 2
-  })
+  expect run_shop(["show", "cut lima"])
+    == CommandResult { exit_code: 2, stderr: "intact: line 8: there's no node called lima\n" }
+  expect run_script([0xff])
+    == CommandResult { exit_code: 2, stderr: "intact: the script isn't UTF-8\n" }
+  expect run_script("", "x")
+    == CommandResult { exit_code: 2, stderr: "intact: \"x\": no such file or folder\n" }
+  expect run_script(offices, "--loss 100").exit_code == 2
 }
 
 test "a damaged script is run or refused, and never crashes the command" (
@@ -317,10 +306,8 @@ test "a damaged script is run or refused, and never crashes the command" (
   var input = copy offices
   index = Int(position) % input.size
   if new_byte is some(byte) { input[index] = byte } else { input.truncate(index) }
-  with_tool(() => {
-    outcome = run_command("", input: input)
-    expect outcome.exit_code <= 2 and (outcome.exit_code == 0) == outcome.stderr.is_empty()
-  })
+  outcome = run_script(input)
+  expect outcome.exit_code <= 2 and (outcome.exit_code == 0) == outcome.stderr.is_empty()
 }
 
 // This has nine lines, and only paris has its rows.
@@ -372,7 +359,7 @@ test "an order is moved off a duplicate customer, and keeps its lines" with scen
 
     """
 
-  with_tool(() => expect run_command("", input: input) == CommandResult { stdout })
+  expect run_script(input) == CommandResult { stdout }
 }
 
 test "blanking a required reference is a bad script" with scenarios {
@@ -387,7 +374,7 @@ test "blanking a required reference is a bad script" with scenarios {
 
     """
 
-  with_tool(() => expect run_command("", input: input) == CommandResult { exit_code: 2, stderr })
+  expect run_script(input) == CommandResult { exit_code: 2, stderr }
 }
 
 test "updating a reference that leads back to its table is a bad script" with scenarios {
@@ -408,28 +395,26 @@ test "updating a reference that leads back to its table is a bad script" with sc
 
     """
 
-  with_tool(() => expect run_command("", input: input) == CommandResult { exit_code: 2, stderr })
+  expect run_script(input) == CommandResult { exit_code: 2, stderr }
 }
 
 test "an update is refused if its row or a new parent is ambiguous" with scenarios {
-  with_tool(() => {
-    outcome = run_shop([
-      "paris: insert orders o1 customer=ann",
-      "tokyo: insert orders o1 customer=ann",
-      "paris: insert customers bob",
-      "tokyo: insert customers bob",
-      "sync",
-      "paris: update orders o1 customer=bob@paris.3",
-      "paris: update orders o1@paris.2 customer=bob",
-    ])
+  outcome = run_shop([
+    "paris: insert orders o1 customer=ann",
+    "tokyo: insert orders o1 customer=ann",
+    "paris: insert customers bob",
+    "tokyo: insert customers bob",
+    "sync",
+    "paris: update orders o1 customer=bob@paris.3",
+    "paris: update orders o1@paris.2 customer=bob",
+  ])
 
-    expect outcome.exit_code == 1 and outcome.stdout.ends_with("o1@paris.2  ann\no1@tokyo.1  ann\n")
-    expect outcome.stderr == """
-      intact: line 12: paris refused, since orders o1 could be o1@paris.2 or o1@tokyo.1
-      intact: line 13: paris refused, since customers bob could be bob@paris.3 or bob@tokyo.2
+  expect outcome.exit_code == 1 and outcome.stdout.ends_with("o1@paris.2  ann\no1@tokyo.1  ann\n")
+  expect outcome.stderr == """
+    intact: line 12: paris refused, since orders o1 could be o1@paris.2 or o1@tokyo.1
+    intact: line 13: paris refused, since customers bob could be bob@paris.3 or bob@tokyo.2
 
-      """
-  })
+    """
 }
 
 test "a freed child restores a parent that was deleted while it was hidden" with scenarios {
@@ -497,31 +482,29 @@ test "a freed child restores a parent that was deleted while it was hidden" with
 
     """
 
-  with_tool(() => expect run_command("", input: input) == CommandResult { stdout })
+  expect run_script(input) == CommandResult { stdout }
 }
 
 test "an explanation names the node that moved a row" with scenarios {
-  with_tool(() => {
-    outcome = run_shop([
-      "paris: insert customers bob",
-      "paris: insert orders o1 customer=ann",
-      "tokyo: insert orders o2 customer=ann",
-      "sync",
-      "paris: delete customers bob",
-      "tokyo: update orders o1 customer=bob",
-      "sync",
-      "paris: update orders o2 customer=bob",
-      "sync",
-    ])
+  outcome = run_shop([
+    "paris: insert customers bob",
+    "paris: insert orders o1 customer=ann",
+    "tokyo: insert orders o2 customer=ann",
+    "sync",
+    "paris: delete customers bob",
+    "tokyo: update orders o1 customer=bob",
+    "sync",
+    "paris: update orders o2 customer=bob",
+    "sync",
+  ])
 
-    expect outcome.stdout.ends_with("""
-      Restored customers bob:
-        paris deleted it (change paris.4)
-        orders o1 needs it, since tokyo moved that row meanwhile, and orders.customer is child-wins
-        orders o2 needs it, since paris moved that row after it was restored
+  expect outcome.stdout.ends_with("""
+    Restored customers bob:
+      paris deleted it (change paris.4)
+      orders o1 needs it, since tokyo moved that row meanwhile, and orders.customer is child-wins
+      orders o2 needs it, since paris moved that row after it was restored
 
-      """)
-  })
+    """)
 }
 
 test "each column is settled separately, and a lost value is listed until it's replaced"
@@ -565,7 +548,7 @@ test "each column is settled separately, and a lost value is listed until it's r
 
     """
 
-  with_tool(() => expect run_command("", input: input) == CommandResult { stdout })
+  expect run_script(input) == CommandResult { stdout }
 }
 
 test "a moved row clashes as its new parent's new child" with scenarios {
@@ -637,10 +620,8 @@ test "a moved row clashes as its new parent's new child" with scenarios {
 
     """
 
-  with_tool(
-    () => expect run_command("--seed 7 --loss 60 --duplication 40 --delay 40", input: input)
-      == CommandResult { stdout }
-  )
+  expect run_script(input, "--seed 7 --loss 60 --duplication 40 --delay 40")
+    == CommandResult { stdout }
 }
 
 test "a move doesn't undo a deletion, and blanking a reference avoids its clash" with scenarios {
@@ -678,7 +659,7 @@ test "a move doesn't undo a deletion, and blanking a reference avoids its clash"
 
     """
 
-  with_tool(() => expect run_command("", input: input) == CommandResult { stdout })
+  expect run_script(input) == CommandResult { stdout }
 }
 
 test "a refused update changes nothing, and takes no number" with scenarios {
@@ -736,9 +717,7 @@ test "a refused update changes nothing, and takes no number" with scenarios {
 
     """
 
-  with_tool(
-    () => expect run_command("", input: input) == CommandResult { exit_code: 1, stdout, stderr }
-  )
+  expect run_script(input) == CommandResult { exit_code: 1, stdout, stderr }
 }
 
 test "a hidden row is reinserted with its winning values, and keeps its paragraphs" with scenarios {
@@ -780,7 +759,7 @@ test "a hidden row is reinserted with its winning values, and keeps its paragrap
 
     """
 
-  with_tool(() => expect run_command("", input: input) == CommandResult { stdout })
+  expect run_script(input) == CommandResult { stdout }
 }
 
 test "a deleted row is reinserted without its children" with scenarios {
@@ -822,7 +801,7 @@ test "a deleted row is reinserted without its children" with scenarios {
 
     """
 
-  with_tool(() => expect run_command("", input: input) == CommandResult { stdout })
+  expect run_script(input) == CommandResult { stdout }
 }
 
 test "a reinserted row has the parent that it was moved to, and clashes as an added row"
@@ -864,7 +843,7 @@ test "a reinserted row has the parent that it was moved to, and clashes as an ad
 
     """
 
-  with_tool(() => expect run_command("", input: input) == CommandResult { stdout })
+  expect run_script(input) == CommandResult { stdout }
 }
 
 test "later changes to the old row don't reach the new one, and both can be shown" with scenarios {
@@ -903,7 +882,7 @@ test "later changes to the old row don't reach the new one, and both can be show
 
     """
 
-  with_tool(() => expect run_command("", input: input) == CommandResult { stdout })
+  expect run_script(input) == CommandResult { stdout }
 }
 
 test "a reinsert can set or blank a reference that can't be updated" with scenarios {
@@ -932,7 +911,7 @@ test "a reinsert can set or blank a reference that can't be updated" with scenar
 
     """
 
-  with_tool(() => expect run_command("", input: input) == CommandResult { stdout })
+  expect run_script(input) == CommandResult { stdout }
 }
 
 test "a reinsert is refused if the row is unknown or ambiguous, or its name is shown"
@@ -970,9 +949,7 @@ test "a reinsert is refused if the row is unknown or ambiguous, or its name is s
 
     """
 
-  with_tool(
-    () => expect run_command("", input: input) == CommandResult { exit_code: 1, stdout, stderr }
-  )
+  expect run_script(input) == CommandResult { exit_code: 1, stdout, stderr }
 }
 
 test "a reinsert is refused if a given parent isn't shown, and takes no number" with scenarios {
@@ -1007,9 +984,7 @@ test "a reinsert is refused if a given parent isn't shown, and takes no number" 
 
     """
 
-  with_tool(
-    () => expect run_command("", input: input) == CommandResult { exit_code: 1, stdout, stderr }
-  )
+  expect run_script(input) == CommandResult { exit_code: 1, stdout, stderr }
 }
 
 test "blanking a required reference in a reinsert is a bad script" with scenarios {
@@ -1030,7 +1005,7 @@ test "blanking a required reference in a reinsert is a bad script" with scenario
 
     """
 
-  with_tool(() => expect run_command("", input: input) == CommandResult { exit_code: 2, stderr })
+  expect run_script(input) == CommandResult { exit_code: 2, stderr }
 }
 
 test "a reinsert is refused if a parent that it would copy is deleted or hidden" with scenarios {
@@ -1054,30 +1029,26 @@ test "a reinsert is refused if a parent that it would copy is deleted or hidden"
 
     """
 
-  with_tool(() => {
-    stdout = run_command("", input: "{setup}\n\n\nshow").stdout
-    input = "{setup}\nparis: reinsert staff max\nparis: reinsert staff sam\nshow"
-    expect run_command("", input: input) == CommandResult { exit_code: 1, stdout, stderr }
-  })
+  stdout = run_script("{setup}\n\n\nshow").stdout
+  input = "{setup}\nparis: reinsert staff max\nparis: reinsert staff sam\nshow"
+  expect run_script(input) == CommandResult { exit_code: 1, stdout, stderr }
 }
 
 test "a parent whose name is shared can be copied, but not given by that name" with scenarios {
-  with_tool(() => {
-    outcome = run_shop([
-      "paris: insert customers bob",
-      "tokyo: insert customers bob",
-      "tokyo: insert orders o1 customer=bob",
-      "tokyo: delete orders o1",
-      "sync",
-      "paris: reinsert orders o1 customer=bob",
-      "paris: reinsert orders o1",
-      "show paris",
-    ])
+  outcome = run_shop([
+    "paris: insert customers bob",
+    "tokyo: insert customers bob",
+    "tokyo: insert orders o1 customer=bob",
+    "tokyo: delete orders o1",
+    "sync",
+    "paris: reinsert orders o1 customer=bob",
+    "paris: reinsert orders o1",
+    "show paris",
+  ])
 
-    expect outcome.exit_code == 1 and outcome.stdout.ends_with("\no1@paris.3  bob@tokyo.1\n")
-    expect outcome.stderr
-      == "intact: line 12: paris refused, since customers bob could be bob@paris.2 or bob@tokyo.1\n"
-  })
+  expect outcome.exit_code == 1 and outcome.stdout.ends_with("\no1@paris.3  bob@tokyo.1\n")
+  expect outcome.stderr
+    == "intact: line 12: paris refused, since customers bob could be bob@paris.2 or bob@tokyo.1\n"
 }
 
 test "a line that would lose typed text is a bad script" with scenarios {
@@ -1088,7 +1059,7 @@ test "a line that would lose typed text is a bad script" with scenarios {
   )
   input = "nodes a\ntable t x y\nshow\na: insert t r0\n{line}\n"
   stderr = "intact: line 5: {problem}, so put the whole value in quotes\n"
-  with_tool(() => expect run_command("", input: input) == CommandResult { exit_code: 2, stderr })
+  expect run_script(input) == CommandResult { exit_code: 2, stderr }
 }
 
 test "quoted values and comments may have any marks" with scenarios {
@@ -1114,18 +1085,16 @@ test "quoted values and comments may have any marks" with scenarios {
 
     """
 
-  with_tool(() => expect run_command("", input: input) == CommandResult { stdout })
+  expect run_script(input) == CommandResult { stdout }
 }
 
 test "a lone carriage return ends a line" with scenarios {
   input = "nodes a b\rtable t x\r\n# a note\ra: insert t r x=1\r\rsync\nshow\ra: delete t gone\r"
-  with_tool(
-    () => expect run_command("", input: input) == CommandResult {
-      exit_code: 1,
-      stdout: "== Line 7: a, b ==\n\nt  x\n-  -\nr  1\n",
-      stderr: "intact: line 8: a refused, since it doesn't show t gone\n",
-    }
-  )
+  expect run_script(input) == CommandResult {
+    exit_code: 1,
+    stdout: "== Line 7: a, b ==\n\nt  x\n-  -\nr  1\n",
+    stderr: "intact: line 8: a refused, since it doesn't show t gone\n",
+  }
 }
 
 test "an insert can blank an optional reference" with scenarios {
@@ -1168,7 +1137,7 @@ test "an insert can blank an optional reference" with scenarios {
 
     """
 
-  with_tool(() => expect run_command("", input: input) == CommandResult { stdout })
+  expect run_script(input) == CommandResult { stdout }
 }
 
 test "a chain is moved under parents that the same merge frees" with scenarios {
@@ -1225,7 +1194,7 @@ test "a chain is moved under parents that the same merge frees" with scenarios {
 
     """
 
-  with_tool(() => expect run_command("", input: input) == CommandResult { stdout })
+  expect run_script(input) == CommandResult { stdout }
 }
 
 test "a row is deleted and restored again and again" with scenarios {
@@ -1266,7 +1235,7 @@ test "a row is deleted and restored again and again" with scenarios {
 
     """
 
-  with_tool(() => expect run_command("", input: input) == CommandResult { stdout })
+  expect run_script(input) == CommandResult { stdout }
 }
 
 test "an insert names the mistake in the column that was declared first" with scenarios {
@@ -1294,9 +1263,7 @@ test "an insert names the mistake in the column that was declared first" with sc
     """
 
   stderr = "intact: line 7: paris refused, since it doesn't show customers yan\n"
-  with_tool(
-    () => expect run_command("", input: input) == CommandResult { exit_code: 1, stdout, stderr }
-  )
+  expect run_script(input) == CommandResult { exit_code: 1, stdout, stderr }
 }
 
 test "an update names the mistake in the column that was typed first" with scenarios {
@@ -1325,9 +1292,7 @@ test "an update names the mistake in the column that was typed first" with scena
     """
 
   stderr = "intact: line 8: paris refused, since it doesn't show customers zed\n"
-  with_tool(
-    () => expect run_command("", input: input) == CommandResult { exit_code: 1, stdout, stderr }
-  )
+  expect run_script(input) == CommandResult { exit_code: 1, stdout, stderr }
 }
 
 test "a parent that lost its own clash hides the rows that were added below it" with scenarios {
@@ -1390,7 +1355,7 @@ test "a parent that lost its own clash hides the rows that were added below it" 
 
     """
 
-  with_tool(() => expect run_command("", input: input) == CommandResult { stdout })
+  expect run_script(input) == CommandResult { stdout }
 }
 
 test "a child that was added after its parent was restored keeps it restored" with scenarios {
@@ -1451,9 +1416,7 @@ test "a child that was added after its parent was restored keeps it restored" wi
     """
 
   stderr = "intact: line 17: tokyo refused, since it doesn't show customers ann, which is the old row's customer\n"
-  with_tool(
-    () => expect run_command("", input: input) == CommandResult { exit_code: 1, stdout, stderr }
-  )
+  expect run_script(input) == CommandResult { exit_code: 1, stdout, stderr }
 }
 
 test "a second cut takes its nodes out of the first, and show keeps the order that's given"
@@ -1490,7 +1453,7 @@ test "a second cut takes its nodes out of the first, and show keeps the order th
 
     """
 
-  with_tool(() => expect run_command("", input: input) == CommandResult { stdout })
+  expect run_script(input) == CommandResult { stdout }
 }
 
 test "a change reaches another node in the second round, and not in the first" with scenarios {
@@ -1522,10 +1485,7 @@ test "a change reaches another node in the second round, and not in the first" w
 
     """
 
-  with_tool(
-    () => expect run_command("--loss 0 --duplication 0 --delay 0", input: input)
-      == CommandResult { stdout }
-  )
+  expect run_script(input, "--loss 0 --duplication 0 --delay 0") == CommandResult { stdout }
 }
 
 test "a backslash escapes only some marks, and a # between blanks starts a comment" with scenarios {
@@ -1549,7 +1509,7 @@ test "a backslash escapes only some marks, and a # between blanks starts a comme
 
     """
 
-  with_tool(() => expect run_command("", input: input) == CommandResult { stdout })
+  expect run_script(input) == CommandResult { stdout }
 }
 
 test "a reinsert names the mistake in the column that was typed first" with scenarios {
@@ -1566,5 +1526,5 @@ test "a reinsert names the mistake in the column that was typed first" with scen
     """
 
   stderr = "intact: line 9: paris refused, since it doesn't show customers zed\n"
-  with_tool(() => expect run_command("", input: input).stderr == stderr)
+  expect run_script(input).stderr == stderr
 }
