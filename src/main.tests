@@ -84,54 +84,54 @@ test "a random script prints just what the model says, whatever the network does
   expect_as_modeled(modeled, arguments)
 }
 
-test "long scripts with many clashes print just what the model says" with scenarios {
-  var printed = ""
-  for seed in 0..60 {
-    modeled = ModelScript.new(seed, 2 + seed % 4, 100)
+// Compares the command with the model on this many scripts, and returns them.
+fn run_long_scripts(
+  count: Size,
+  step_count: Size,
+  has_updates: Bool = false,
+  has_reinserts: Bool = false,
+) -> List<ModelScript> {
+  var scripts = List<ModelScript>()
+  for seed in 0..count {
+    modeled = ModelScript.new(seed, 2 + seed % 4, step_count, has_updates, has_reinserts)
     expect_as_modeled(modeled, "--seed {seed}")
-    printed.add(modeled.printed.join(""))
+    scripts.push(modeled)
   }
 
-  // The scripts are only of use while they reach every kind of reason.
-  for words in [
+  scripts
+}
+
+// The scripts are only of use while they reach every kind of reason.
+fn expect_often_in(texts: [Text], phrases: [Str]) {
+  for phrase in phrases { expect texts.sum(text => text.count(phrase)) > 20 }
+}
+
+test "long scripts with many clashes print just what the model says" with scenarios {
+  scripts = run_long_scripts(60, step_count: 100)
+  expect_often_in(scripts.flat_map(modeled => modeled.printed), [
     "along with", "restored too", "after it was", "is child-wins", "is deletion-wins", "is hidden",
-  ] {
-    expect printed.count(words) > 20
-  }
+  ])
 }
 
 test "long scripts with many updates print just what the model says" with scenarios {
-  var printed = ""
-  for seed in 0..60 {
-    modeled = ModelScript.new(seed, 2 + seed % 4, 200, has_updates: true)
-    expect_as_modeled(modeled, "--seed {seed}")
-    printed.add(modeled.printed.join(""))
-  }
-
-  for words in [
+  scripts = run_long_scripts(60, step_count: 200, has_updates: true)
+  expect_often_in(scripts.flat_map(modeled => modeled.printed), [
     "moved it while",
     "moved that row meanwhile",
     "moved that row after",
     "but change",
     "but the row is hidden",
     "but the row is deleted",
-  ] {
-    expect printed.count(words) > 20
-  }
+  ])
 }
 
 test "long scripts with many reinserts print just what the model says" with scenarios {
-  has_updates = each(false, true)
-  var accepted = 0, refusals = ""
-  for seed in 0..30 {
-    modeled = ModelScript.new(seed, 2 + seed % 4, 150, has_updates, has_reinserts: true)
-    expect_as_modeled(modeled, "--seed {seed}")
-    accepted += modeled.lines.count(line => line.contains("reinsert")) - modeled.refusals.size
-    refusals.add(modeled.refusals.join(""))
-  }
-
-  expect accepted > 100
-  for words in ["already shows", "the old row's"] { expect refusals.count(words) > 20 }
+  scripts =
+    run_long_scripts(30, step_count: 150, has_updates: each(false, true), has_reinserts: true)
+  tried = scripts.sum(modeled => modeled.lines.count(line => line.contains("reinsert")))
+  refusals = scripts.flat_map(modeled => modeled.refusals)
+  expect tried - refusals.size > 100
+  expect_often_in(refusals, ["already shows", "the old row's"])
 }
 
 test "each of a row's references has its own policy and its own column" with scenarios {
