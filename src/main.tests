@@ -1,11 +1,11 @@
-// These tests run the real main on a simulated machine.
+// Runs the real main on a simulated machine. The tests in command/ share these helpers and setups,
+// and have a file for each subject.
 import server/scenarios { CommandResult, run_command }
-import ./model_script { ModelScript }
 
-const offices: [u8] = embed "../examples/offices.txt"
+pub const offices: [u8] = embed "../examples/offices.txt"
 
 // Runs the command with this script as its standard input.
-fn run_script(input: [u8], arguments: Str = "") -> CommandResult {
+pub fn run_script(input: [u8], arguments: Str = "") -> CommandResult {
   var outcome: CommandResult? = none
   scenarios.run(main, autostart: false, () => { outcome = run_command(arguments, input: input) })
   outcome else panic("the scene runs")
@@ -21,7 +21,20 @@ const shop = """
   sync
   """
 
-fn run_shop(steps: [Str]) -> CommandResult { run_script("{shop}\n{steps.join("\n")}") }
+pub fn run_shop(steps: [Str]) -> CommandResult { run_script("{shop}\n{steps.join("\n")}") }
+
+// This has nine lines, and only paris has its rows.
+pub const customers = """
+  nodes paris tokyo
+  table customers city phone
+  table orders item
+  table notes text
+  reference orders.customer -> customers child-wins
+  reference notes.customer -> customers deletion-wins optional
+  paris: insert customers ann city=Nice
+  paris: insert customers bob city=Arles
+  paris: insert orders o1 customer=ann item=lamp
+  """
 
 test "the offices end up the same, whatever the network does" (faults: Faults, seed: Int)
     with scenarios {
@@ -60,78 +73,6 @@ test "the offices end up the same, whatever the network does" (faults: Faults, s
     """
 
   expect run_script(offices, arguments) == CommandResult { stdout }
-}
-
-fn expect_as_modeled(modeled: ModelScript, arguments: Str) {
-  expect run_script(modeled.lines.join("\n"), arguments) == CommandResult {
-    exit_code: if modeled.refusals.is_empty() { 0 } else { 1 },
-    stdout: modeled.printed.join("\n"),
-    stderr: modeled.refusals.join(""),
-  }
-}
-
-type NodeCount = Int where 1 <= it <= 8
-
-test "a random script prints just what the model says, whatever the network does" (
-  seed: Int,
-  node_count: NodeCount,
-  faults: Faults,
-) with scenarios {
-  arguments =
-    "--seed={seed} --loss {faults.loss} --duplication {faults.duplication} --delay {faults.delay}"
-  (has_updates, has_reinserts) = each((false, false), (true, false), (true, true))
-  modeled = ModelScript.new(seed, node_count, 30, has_updates, has_reinserts)
-  expect_as_modeled(modeled, arguments)
-}
-
-// Compares the command with the model on this many scripts, and returns them.
-fn run_long_scripts(
-  count: Size,
-  step_count: Size,
-  has_updates: Bool = false,
-  has_reinserts: Bool = false,
-) -> List<ModelScript> {
-  var scripts = List<ModelScript>()
-  for seed in 0..count {
-    modeled = ModelScript.new(seed, 2 + seed % 4, step_count, has_updates, has_reinserts)
-    expect_as_modeled(modeled, "--seed {seed}")
-    scripts.push(modeled)
-  }
-
-  scripts
-}
-
-// The scripts are only of use while they reach every kind of reason.
-fn expect_often_in(texts: [Text], phrases: [Str]) {
-  for phrase in phrases { expect texts.sum(text => text.count(phrase)) > 20 }
-}
-
-test "long scripts with many clashes print just what the model says" with scenarios {
-  scripts = run_long_scripts(60, step_count: 100)
-  expect_often_in(scripts.flat_map(modeled => modeled.printed), [
-    "along with", "restored too", "after it was", "is child-wins", "is deletion-wins", "is hidden",
-  ])
-}
-
-test "long scripts with many updates print just what the model says" with scenarios {
-  scripts = run_long_scripts(60, step_count: 200, has_updates: true)
-  expect_often_in(scripts.flat_map(modeled => modeled.printed), [
-    "moved it while",
-    "moved that row meanwhile",
-    "moved that row after",
-    "but change",
-    "but the row is hidden",
-    "but the row is deleted",
-  ])
-}
-
-test "long scripts with many reinserts print just what the model says" with scenarios {
-  scripts =
-    run_long_scripts(30, step_count: 150, has_updates: each(false, true), has_reinserts: true)
-  tried = scripts.sum(modeled => modeled.lines.count(line => line.contains("reinsert")))
-  refusals = scripts.flat_map(modeled => modeled.refusals)
-  expect tried - refusals.size > 100
-  expect_often_in(refusals, ["already shows", "the old row's"])
 }
 
 test "each of a row's references has its own policy and its own column" with scenarios {
@@ -309,19 +250,6 @@ test "a damaged script is run or refused, and never crashes the command" (
   outcome = run_script(input)
   expect outcome.exit_code <= 2 and (outcome.exit_code == 0) == outcome.stderr.is_empty()
 }
-
-// This has nine lines, and only paris has its rows.
-const customers = """
-  nodes paris tokyo
-  table customers city phone
-  table orders item
-  table notes text
-  reference orders.customer -> customers child-wins
-  reference notes.customer -> customers deletion-wins optional
-  paris: insert customers ann city=Nice
-  paris: insert customers bob city=Arles
-  paris: insert orders o1 customer=ann item=lamp
-  """
 
 test "an order is moved off a duplicate customer, and keeps its lines" with scenarios {
   input = """
