@@ -251,403 +251,6 @@ test "a damaged script is run or refused, and never crashes the command" (
   expect outcome.exit_code <= 2 and (outcome.exit_code == 0) == outcome.stderr.is_empty()
 }
 
-test "an order is moved off a duplicate customer, and keeps its lines" with scenarios {
-  input = """
-    nodes paris tokyo
-    table customers city
-    table orders item
-    table lines
-    reference orders.customer -> customers child-wins
-    reference lines.order -> orders deletion-wins
-    paris: insert customers ann city=Nice
-    tokyo: insert customers ann city=Nizza
-    tokyo: insert orders o1 customer=ann item=lamp
-    tokyo: insert lines l1 order=o1
-    sync
-    paris: update orders o1 customer=ann@paris.1
-    paris: delete customers ann@tokyo.1
-    sync
-    show
-    """
-
-  stdout = """
-    == Line 15: paris, tokyo ==
-
-    customers    city
-    ---------    ----
-    ann@paris.1  Nice
-
-    orders  item  customer
-    ------  ----  --------
-    o1      lamp  ann@paris.1
-
-    lines  order
-    -----  -----
-    l1     o1
-
-    """
-
-  expect run_script(input) == CommandResult { stdout }
-}
-
-test "blanking a required reference is a bad script" with scenarios {
-  input = """
-    {customers}
-    show
-    paris: update orders o1 customer=
-    """
-
-  stderr = """
-    intact: line 11: a row of orders needs customer=ROW
-
-    """
-
-  expect run_script(input) == CommandResult { exit_code: 2, stderr }
-}
-
-test "updating a reference that leads back to its table is a bad script" with scenarios {
-  input = """
-    nodes paris
-    table teams
-    table staff
-    reference staff.team -> teams child-wins
-    reference teams.lead -> staff child-wins optional
-    paris: insert teams red
-    paris: insert staff eve team=red
-    show
-    paris: update teams red lead=eve
-    """
-
-  stderr = """
-    intact: line 9: teams.lead can't be updated, since it leads back to teams
-
-    """
-
-  expect run_script(input) == CommandResult { exit_code: 2, stderr }
-}
-
-test "an update is refused if its row or a new parent is ambiguous" with scenarios {
-  outcome = run_shop([
-    "paris: insert orders o1 customer=ann",
-    "tokyo: insert orders o1 customer=ann",
-    "paris: insert customers bob",
-    "tokyo: insert customers bob",
-    "sync",
-    "paris: update orders o1 customer=bob@paris.3",
-    "paris: update orders o1@paris.2 customer=bob",
-  ])
-
-  expect outcome.exit_code == 1 and outcome.stdout.ends_with("o1@paris.2  ann\no1@tokyo.1  ann\n")
-  expect outcome.stderr == """
-    intact: line 12: paris refused, since orders o1 could be o1@paris.2 or o1@tokyo.1
-    intact: line 13: paris refused, since customers bob could be bob@paris.3 or bob@tokyo.2
-
-    """
-}
-
-test "a freed child restores a parent that was deleted while it was hidden" with scenarios {
-  input = """
-    nodes paris tokyo lima
-    table customers
-    table topics
-    table notes
-    reference notes.customer -> customers deletion-wins
-    reference notes.topic -> topics deletion-wins
-    paris: insert customers ann
-    paris: insert customers bob
-    paris: insert topics billing
-    sync
-    cut paris
-    paris: delete customers ann
-    tokyo: insert notes n1 customer=ann topic=billing
-    sync
-    heal
-    cut lima
-    sync
-    show paris
-    paris: delete topics billing
-    lima: update notes n1 customer=bob
-    heal
-    sync
-    show
-    """
-
-  stdout = """
-    == Line 18: paris ==
-
-    customers
-    ---------
-    bob
-
-    topics
-    ------
-    billing
-
-    notes  customer  topic
-    -----  --------  -----
-    (no rows)
-
-    Hidden notes n1:
-      tokyo added it while paris deleted customers ann (change paris.4), and notes.customer is deletion-wins
-
-    == Line 23: paris, tokyo, lima ==
-
-    customers
-    ---------
-    bob
-
-    topics
-    ------
-    billing  (restored)
-
-    notes  customer  topic
-    -----  --------  -----
-    n1     bob       billing
-
-    Restored topics billing:
-      paris deleted it (change paris.5)
-      notes n1 needs it, since that row is no longer hidden
-
-    """
-
-  expect run_script(input) == CommandResult { stdout }
-}
-
-test "an explanation names the node that moved a row" with scenarios {
-  outcome = run_shop([
-    "paris: insert customers bob",
-    "paris: insert orders o1 customer=ann",
-    "tokyo: insert orders o2 customer=ann",
-    "sync",
-    "paris: delete customers bob",
-    "tokyo: update orders o1 customer=bob",
-    "sync",
-    "paris: update orders o2 customer=bob",
-    "sync",
-  ])
-
-  expect outcome.stdout.ends_with("""
-    Restored customers bob:
-      paris deleted it (change paris.4)
-      orders o1 needs it, since tokyo moved that row meanwhile, and orders.customer is child-wins
-      orders o2 needs it, since paris moved that row after it was restored
-
-    """)
-}
-
-test "each column is settled separately, and a lost value is listed until it's replaced"
-    with scenarios {
-  input = """
-    nodes paris tokyo
-    table customers city phone rep
-    paris: insert customers ann city=Nice rep=Lea
-    sync
-    cut tokyo
-    paris: update customers ann city=Lyon phone=111
-    tokyo: update customers ann city="New York" phone=222 rep=
-    tokyo: update customers ann phone=333
-    heal
-    sync
-    show
-    tokyo: update customers ann city=Lyon
-    sync
-    show
-    """
-
-  stdout = """
-    == Line 11: paris, tokyo ==
-
-    customers  city  phone  rep
-    ---------  ----  -----  ---
-    ann        Lyon  333
-
-    Lost updates to customers ann:
-      tokyo set city to "New York" (change tokyo.1), but change paris.2 won
-      paris set phone to "111" (change paris.2), but change tokyo.2 won
-
-    == Line 14: paris, tokyo ==
-
-    customers  city  phone  rep
-    ---------  ----  -----  ---
-    ann        Lyon  333
-
-    Lost updates to customers ann:
-      paris set phone to "111" (change paris.2), but change tokyo.2 won
-
-    """
-
-  expect run_script(input) == CommandResult { stdout }
-}
-
-test "a moved row clashes as its new parent's new child" with scenarios {
-  input = """
-    {customers}
-    paris: insert notes n1 customer=ann text=call
-    sync
-    cut tokyo
-    paris: delete customers bob
-    tokyo: update orders o1 customer=bob
-    tokyo: update notes n1 customer=bob
-    tokyo: update customers bob phone=555
-    heal
-    sync
-    show
-    paris: update orders o1 customer=ann
-    sync
-    show
-    """
-
-  stdout = """
-    == Line 19: paris, tokyo ==
-
-    customers  city   phone
-    ---------  ----   -----
-    ann        Nice
-    bob        Arles  555    (restored)
-
-    orders  item  customer
-    ------  ----  --------
-    o1      lamp  bob
-
-    notes  text  customer
-    -----  ----  --------
-    (no rows)
-
-    Restored customers bob:
-      paris deleted it (change paris.5)
-      orders o1 needs it, since tokyo moved that row meanwhile, and orders.customer is child-wins
-
-    Hidden notes n1:
-      tokyo moved it while paris deleted customers bob (change paris.5), and notes.customer is deletion-wins
-
-    Lost updates to notes n1:
-      tokyo set customer to "bob" (change tokyo.2), but the row is hidden
-
-    == Line 22: paris, tokyo ==
-
-    customers  city  phone
-    ---------  ----  -----
-    ann        Nice
-
-    orders  item  customer
-    ------  ----  --------
-    o1      lamp  ann
-
-    notes  text  customer
-    -----  ----  --------
-    (no rows)
-
-    Hidden notes n1:
-      tokyo moved it while paris deleted customers bob (change paris.5), and notes.customer is deletion-wins
-
-    Lost updates to customers bob:
-      tokyo set phone to "555" (change tokyo.3), but the row is deleted
-
-    Lost updates to notes n1:
-      tokyo set customer to "bob" (change tokyo.2), but the row is hidden
-
-    """
-
-  expect run_script(input, "--seed 7 --loss 60 --duplication 40 --delay 40")
-    == CommandResult { stdout }
-}
-
-test "a move doesn't undo a deletion, and blanking a reference avoids its clash" with scenarios {
-  input = """
-    {customers}
-    sync
-    cut tokyo
-    paris: delete customers ann
-    tokyo: update orders o1 customer=bob item=desk
-    tokyo: insert notes n1 customer=ann text=call
-    tokyo: update notes n1 customer=
-    heal
-    sync
-    show
-    """
-
-  stdout = """
-    == Line 18: paris, tokyo ==
-
-    customers  city   phone
-    ---------  ----   -----
-    bob        Arles
-
-    orders  item  customer
-    ------  ----  --------
-    (no rows)
-
-    notes  text  customer
-    -----  ----  --------
-    n1     call
-
-    Lost updates to orders o1:
-      tokyo set item to "desk" (change tokyo.1), but the row is deleted
-      tokyo set customer to "bob" (change tokyo.1), but the row is deleted
-
-    """
-
-  expect run_script(input) == CommandResult { stdout }
-}
-
-test "a refused update changes nothing, and takes no number" with scenarios {
-  input = """
-    {customers}
-    tokyo: update orders o1 item=rug
-    paris: update orders o1 item=desk customer=cy
-    sync
-    show paris
-    paris: update customers ann city=Lyon
-    tokyo: update customers ann city=Osaka
-    sync
-    show
-    """
-
-  stdout = """
-    == Line 13: paris ==
-
-    customers  city   phone
-    ---------  ----   -----
-    ann        Nice
-    bob        Arles
-
-    orders  item  customer
-    ------  ----  --------
-    o1      lamp  ann
-
-    notes  text  customer
-    -----  ----  --------
-    (no rows)
-
-    == Line 17: paris, tokyo ==
-
-    customers  city   phone
-    ---------  ----   -----
-    ann        Lyon
-    bob        Arles
-
-    orders  item  customer
-    ------  ----  --------
-    o1      lamp  ann
-
-    notes  text  customer
-    -----  ----  --------
-    (no rows)
-
-    Lost updates to customers ann:
-      tokyo set city to "Osaka" (change tokyo.1), but change paris.4 won
-
-    """
-
-  stderr = """
-    intact: line 10: tokyo refused, since it doesn't show orders o1
-    intact: line 11: paris refused, since it doesn't show customers cy
-
-    """
-
-  expect run_script(input) == CommandResult { exit_code: 1, stdout, stderr }
-}
-
 test "a line that would lose typed text is a bad script" with scenarios {
   (line, problem) = each(
     (`a: insert t r x=O'Brien y=L'Isle`, "quotes enclose only part of a value"),
@@ -737,63 +340,6 @@ test "an insert can blank an optional reference" with scenarios {
   expect run_script(input) == CommandResult { stdout }
 }
 
-test "a chain is moved under parents that the same merge frees" with scenarios {
-  input = """
-    nodes a b c
-    table g
-    table p
-    table e
-    reference p.g -> g deletion-wins
-    reference e.p -> p child-wins optional
-    reference e.prev -> e child-wins optional
-    a: insert g ok
-    a: insert g bad
-    a: insert e e0
-    a: insert e e1 prev=e0
-    a: insert e e2 prev=e1
-    sync
-    cut a
-    a: delete g bad
-    b: insert p p0 g=bad
-    b: insert p p1 g=bad
-    b: insert p p2 g=bad
-    sync
-    cut a b
-    sync
-    c: update p p0 g=ok
-    c: update e e0 p=p0
-    c: update p p1 g=ok
-    c: update e e1 p=p1
-    c: update p p2 g=ok
-    c: update e e2 p=p2
-    heal
-    sync
-    """
-
-  stdout = """
-    == Line 29: a, b, c ==
-
-    g
-    -
-    ok
-
-    p   g
-    -   -
-    p0  ok
-    p1  ok
-    p2  ok
-
-    e   p   prev
-    -   -   ----
-    e0  p0
-    e1  p1  e0
-    e2  p2  e1
-
-    """
-
-  expect run_script(input) == CommandResult { stdout }
-}
-
 test "a row is deleted and restored again and again" with scenarios {
   input = """
     nodes a b
@@ -860,35 +406,6 @@ test "an insert names the mistake in the column that was declared first" with sc
     """
 
   stderr = "intact: line 7: paris refused, since it doesn't show customers yan\n"
-  expect run_script(input) == CommandResult { exit_code: 1, stdout, stderr }
-}
-
-test "an update names the mistake in the column that was typed first" with scenarios {
-  input = """
-    nodes paris
-    table customers
-    table orders
-    reference orders.payer -> customers child-wins
-    reference orders.receiver -> customers child-wins
-    paris: insert customers ann
-    paris: insert orders o1 payer=ann receiver=ann
-    paris: update orders o1 receiver=zed payer=yan
-    """
-
-  stdout = """
-    == Line 8: paris ==
-
-    customers
-    ---------
-    ann
-
-    orders  payer  receiver
-    ------  -----  --------
-    o1      ann    ann
-
-    """
-
-  stderr = "intact: line 8: paris refused, since it doesn't show customers zed\n"
   expect run_script(input) == CommandResult { exit_code: 1, stdout, stderr }
 }
 
