@@ -1,19 +1,8 @@
-import ./change { Content, Policy }
-import ./replies
-
-fn link(column: Str, parent: ChangeId, policy: Policy) -> Link { Link { column, parent, policy } }
-
-fn Node.add(edit self, links: List<Link> = []) -> ChangeId {
-  @insert(Content { table: "t", name: "r", links })
-}
+import ./node { add_row, link_to, pull }
 
 fn Node.remove(edit self, row: ChangeId) -> ChangeId {
   @delete(row)
   ChangeId { node: @id, number: @history.version.count(@id) }
-}
-
-fn Node.pull(edit self, other: Node) {
-  @merge(replies.changes_after(other.history, @history.version))
 }
 
 // Has each of several nodes delete these rows, unknown to the others, and then tells `node`.
@@ -21,9 +10,9 @@ fn delete_elsewhere(edit node: Node, start: Node, rows: [ChangeId]) -> List<List
   var deletions = List<List<ChangeId>>()
   for id in reverse 2..7 {
     var other = Node.new(id)
-    other.pull(start)
+    pull(edit other, from: start)
     deletions.insert(0, rows.map(row => other.remove(row)))
-    node.pull(other)
+    pull(edit node, from: other)
   }
 
   deletions
@@ -31,10 +20,10 @@ fn delete_elsewhere(edit node: Node, start: Node, rows: [ChangeId]) -> List<List
 
 test "a restored row names all of its deletions, and all the children that need it" {
   var paris = Node.new(0), tokyo = Node.new(1)
-  ann = paris.add()
-  tokyo.pull(paris)
-  to_ann = link("customer", ann, :child_wins)
-  orders = List.filled_by(40, _ => tokyo.add([to_ann]))
+  ann = add_row(edit paris, "ann")
+  pull(edit tokyo, from: paris)
+  to_ann = link_to(ann, :child_wins, column: "customer")
+  orders = List.filled_by(40, _ => add_row(edit tokyo, "order", [to_ann]))
   deletions = delete_elsewhere(edit tokyo, paris, [ann])
 
   deleted: List<Reason> = deletions.map(ids => :deleted(ids[0]))
@@ -44,15 +33,19 @@ test "a restored row names all of its deletions, and all the children that need 
 
 test "a hidden row names every clash that it lost, on each of its references" {
   var paris = Node.new(0), tokyo = Node.new(1)
-  parents = [paris.add(), paris.add(), paris.add()]
-  tokyo.pull(paris)
+  parents = [
+    add_row(edit paris, "order"),
+    add_row(edit paris, "seller"),
+    add_row(edit paris, "product"),
+  ]
+  pull(edit tokyo, from: paris)
   links = [
-    link("order", parents[0], :deletion_wins),
-    link("seller", parents[1], :child_wins),
-    link("product", parents[2], :deletion_wins),
+    link_to(parents[0], :deletion_wins, column: "order"),
+    link_to(parents[1], :child_wins, column: "seller"),
+    link_to(parents[2], :deletion_wins, column: "product"),
   ]
 
-  line = tokyo.add(links)
+  line = add_row(edit tokyo, "line", links)
   deletions = delete_elsewhere(edit tokyo, paris, parents)
 
   first: List<Reason> = deletions.map(ids => :lost_clash(links[0], ids[0]))

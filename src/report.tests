@@ -1,5 +1,4 @@
-import ./change { Policy }
-import ./replies
+import ./node { add_row, link_to, pull }
 import ./script
 
 fn family_schema() -> Schema {
@@ -11,31 +10,14 @@ fn family_schema() -> Schema {
     """).schema
 }
 
-fn Node.add(
-  edit self,
-  name: Str,
-  parent: ChangeId? = none,
-  policy: Policy = :child_wins,
-) -> ChangeId {
-  var content = Content { table: "people", name }
-  if parent is some(id) {
-    content.links.push(Link { column: "parent", parent: id, policy })
-  }
-
-  @insert(content)
-}
-
-fn Node.pull(edit self, other: Node) {
-  @merge(replies.changes_after(other.history, @history.version))
-}
-
 test "rows are sorted by name, and a shared name has its id" {
   var paris = Node.new(0), tokyo = Node.new(1)
   _ = paris.insert(Content { table: "people", name: "zoe", values: [("city", "Lyon\tNord")] })
-  _ = paris.add("ann")
-  _ = tokyo.add("bob", tokyo.add("ann"))
-  paris.pull(tokyo)
-  tokyo.pull(paris)
+  _ = add_row(edit paris, "ann")
+  ann = add_row(edit tokyo, "ann")
+  _ = add_row(edit tokyo, "bob", [link_to(ann)])
+  pull(edit paris, from: tokyo)
+  pull(edit tokyo, from: paris)
   expect describe(family_schema(), paris) == describe(family_schema(), tokyo)
   expect describe(family_schema(), paris) == """
     people       city       parent
@@ -54,14 +36,16 @@ test "rows are sorted by name, and a shared name has its id" {
 
 test "every kind of reason has its words" {
   var paris = Node.new(0), tokyo = Node.new(1)
-  ann = paris.add("ann")
-  bob = paris.add("bob", ann)
-  tokyo.pull(paris)
+  ann = add_row(edit paris, "ann")
+  bob = add_row(edit paris, "bob", [link_to(ann)])
+  pull(edit tokyo, from: paris)
   paris.delete(ann)
-  _ = tokyo.add("cal", bob)
-  tokyo.delete(tokyo.add("eve", tokyo.add("dan", bob, :deletion_wins)))
-  paris.pull(tokyo)
-  _ = paris.add("fay", bob, :deletion_wins)
+  _ = add_row(edit tokyo, "cal", [link_to(bob)])
+  dan = add_row(edit tokyo, "dan", [link_to(bob, :deletion_wins)])
+  eve = add_row(edit tokyo, "eve", [link_to(dan)])
+  tokyo.delete(eve)
+  pull(edit paris, from: tokyo)
+  _ = add_row(edit paris, "fay", [link_to(bob, :deletion_wins)])
   expect describe(family_schema(), paris) == """
     people  city  parent
     ------  ----  ------
@@ -98,11 +82,11 @@ test "a lost value is printed as in a table, with nothing escaped" {
     each((`say "hi" \ `, `say "hi" \ `), ("a\tb\u{200e}c\u{202e}", "a�bc�"), ("  ", "  "), ("", ""))
 
   var paris = Node.new(0), tokyo = Node.new(1)
-  ann = paris.add("ann")
-  tokyo.pull(paris)
+  ann = add_row(edit paris, "ann")
+  pull(edit tokyo, from: paris)
   paris.delete(ann)
   _ = tokyo.update(ann, Map.of_pairs([("city", Value.text(given))]))
-  paris.pull(tokyo)
+  pull(edit paris, from: tokyo)
   expect describe(family_schema(), paris)
     .ends_with("\n  tokyo set city to \"{printed}\" (change tokyo.1), but the row is deleted\n")
 }
