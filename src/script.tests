@@ -36,7 +36,7 @@ test "an insert takes each reference's table and policy from its declaration" {
     == [:insert(0, write)]
 }
 
-test "the other steps" {
+test "a deletion, and each step that isn't a write, is read with its arguments" {
   ann = RowName { table: "customers", name: "ann" }
   expect actions("tokyo: delete customers ann") == [:delete(1, ann)]
   expect actions("cut tokyo\r\ntick\ntick 5\nheal") == [:cut([1]), :tick(1), :tick(5), :heal]

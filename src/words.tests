@@ -59,7 +59,9 @@ type Piece = mark(Mark) | single_quoted(List<Mark>) | double_quoted(List<Mark>) 
 
 fn spell(drawn: [Mark]) -> Text { drawn.map(at => marks[at]).join("") }
 
-test "so is a longer line" (pieces: List<Piece>) {
+test "a long line is refused just if it breaks a rule, and is otherwise read as in a shell" (
+  pieces: List<Piece>,
+) {
   var line = ""
   for piece in pieces.first_items(8) {
     line.add(match piece {
