@@ -2,6 +2,7 @@
 # Runs two chains of 100,000 rows through the built program. One office deletes the top of each,
 # while another adds a row at the bottom. One new row restores its whole chain, and the other loses.
 set -eu
+. "$(dirname "$0")/helpers.sh"
 
 awk 'BEGIN {
   n = 100000
@@ -27,11 +28,6 @@ awk 'BEGIN {
 }' > script
 
 "$PROGRAM" script > out
-
-expect_count() {
-  count=$(grep -c -- "$2" out || true)
-  [ "$count" = "$1" ] || { echo "expected $1 lines with '$2', but got $count"; exit 1; }
-}
 
 expect_count 1 '^== Line'
 expect_count 1 ': paris, tokyo, lima ==$'

@@ -2,17 +2,7 @@
 # A merge mustn't go along a chain of rows more than once. Each of these scripts takes about a
 # second, and would take many minutes if it did.
 set -eu
-
-# Runs the file called script, and keeps what it prints in the file called out. The limit is on
-# processor time, so that a busy machine doesn't fail the test.
-run_quickly() {
-  (ulimit -t 15; exec "$PROGRAM" script > out) || { echo "$1: exit code $? (137 is too slow)"; exit 1; }
-}
-
-expect_count() {
-  count=$(grep -c -- "$2" out || true)
-  [ "$count" = "$1" ] || { echo "expected $1 lines with '$2', but got $count"; exit 1; }
-}
+. "$(dirname "$0")/helpers.sh"
 
 # Node a has a chain of e's, and as many p's that it hides. In one message from c, each p is freed
 # and an e is moved under it. $2 is awk code that may reorder those updates.
@@ -38,7 +28,7 @@ test_moves() {
     for (i = 0; i < 2 * n; i++) print updates[order[i]]
     print "heal\nsync"
   }' > script
-  run_quickly "moves $1"
+  run_within_processor_time 15 "moves $1"
   expect_count 1 '^== Line'
   expect_count 40000 '^p[0-9]* *ok$'
   expect_count 40000 '^e\([0-9][0-9]*\) *p\1\( \|$\)'
@@ -72,7 +62,7 @@ awk 'BEGIN {
     print "sync"
   }
 }' > script
-run_quickly "replacing the only row that a chain is restored for"
+run_within_processor_time 15 "replacing the only row that a chain is restored for"
 expect_count 1 '^== Line'
 expect_count 40000 '(restored)$'
 expect_count 1 '^k[0-9]* *e39999$'

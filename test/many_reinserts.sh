@@ -2,6 +2,7 @@
 # A reinsert mustn't cost more because the tables are large. This script brings back 100,000 hidden
 # orders one by one. It takes seconds, and would take many minutes if each went over all the rows.
 set -eu
+. "$(dirname "$0")/helpers.sh"
 
 awk 'BEGIN {
   n = 100000
@@ -18,13 +19,7 @@ awk 'BEGIN {
   for (i = 0; i < n; i++) print "paris: reinsert orders o" i " customer=ann\nsync"
 }' > script
 
-timeout 60 "$PROGRAM" script > out || { echo "exit code $? (124 is too slow)"; exit 1; }
-
-expect_count() {
-  count=$(grep -c -- "$2" out || true)
-  [ "$count" = "$1" ] || { echo "expected $1 lines with '$2', but got $count"; exit 1; }
-}
-
+run_within_clock_time 60 "reinserting hidden rows one by one"
 expect_count 1 '^== Line'
 expect_count 100000 '^o[0-9]*@paris\.[0-9]* *desk *ann@paris\.3$'
 expect_count 100000 '^Hidden orders '

@@ -2,16 +2,7 @@
 # A small step mustn't cost more because the tables are large. Each of these scripts takes seconds,
 # and would take many minutes if each step went over all of the rows.
 set -eu
-
-# Runs the file called script, and keeps what it prints in the file called out.
-run_quickly() {
-  timeout 60 "$PROGRAM" script > out || { echo "$1: exit code $? (124 is too slow)"; exit 1; }
-}
-
-expect_count() {
-  count=$(grep -c -- "$2" out || true)
-  [ "$count" = "$1" ] || { echo "expected $1 lines with '$2', but got $count"; exit 1; }
-}
+. "$(dirname "$0")/helpers.sh"
 
 awk 'BEGIN {
   print "nodes paris"
@@ -19,7 +10,7 @@ awk 'BEGIN {
   for (i = 0; i <= 100000; i++) print "paris: insert customers c" i
   for (i = 1; i <= 100000; i++) print "paris: delete customers c" i
 }' > script
-run_quickly "deleting rows one by one"
+run_within_clock_time 60 "deleting rows one by one"
 expect_count 1 '^c[0-9]'
 expect_count 1 '^c0$'
 
@@ -28,7 +19,7 @@ awk 'BEGIN {
   print "table customers"
   for (i = 0; i < 100000; i++) print "paris: insert customers c" i "\nsync"
 }' > script
-run_quickly "a sync after each insert"
+run_within_clock_time 60 "a sync after each insert"
 expect_count 1 '^== Line'
 expect_count 100000 '^c[0-9]'
 
@@ -69,7 +60,7 @@ BEGIN {
   print "sync"
   print drawn[1], drawn[3] > "counts"
 }' > script
-run_quickly "a mix of steps"
+run_within_clock_time 60 "a mix of steps"
 read -r restored hidden < counts
 expect_count 1 '^== Line'
 expect_count "$restored" '^c[0-9]'
@@ -87,6 +78,6 @@ awk 'BEGIN {
     print "paris: insert customers c" i "\nshow\nparis: delete customers c" i
   }
 }' > script
-run_quickly "a show after each insert"
+run_within_clock_time 60 "a show after each insert"
 expect_count 100000 '^== Line'
 expect_count 100000 '^c[0-9]'

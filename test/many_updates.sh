@@ -2,16 +2,7 @@
 # An update mustn't cost more because the tables are large, or because of earlier updates. Each of
 # these scripts takes seconds, and would take many minutes if it did.
 set -eu
-
-# Runs the file called script, and keeps what it prints in the file called out.
-run_quickly() {
-  timeout 60 "$PROGRAM" script > out || { echo "$1: exit code $? (124 is too slow)"; exit 1; }
-}
-
-expect_count() {
-  count=$(grep -c -- "$2" out || true)
-  [ "$count" = "$1" ] || { echo "expected $1 lines with '$2', but got $count"; exit 1; }
-}
+. "$(dirname "$0")/helpers.sh"
 
 # Writes the declarations, and then the steps that this awk code prints.
 write_script() {
@@ -37,7 +28,7 @@ write_script '
   for (i = 0; i < n; i++) print "paris: update orders o" i " customer=bob\nsync"
   for (i = 0; i < n; i++) print "tokyo: update customers bob city=c" i " region=r" i % 2 "\nsync"
   print "tokyo: delete customers ann\nsync"'
-run_quickly "moving each of many children, and then their parent"
+run_within_clock_time 60 "moving each of many children, and then their parent"
 expect_count 1 '^== Line'
 expect_count 100000 '^o[0-9]* *bob$'
 expect_count 1 '^bob *c99999 *r1$'
@@ -48,7 +39,7 @@ write_script '
     print "paris: insert customers c" i "\nparis: update customers c" i " city=x"
     print "paris: delete customers c" i "\nsync\nshow tokyo"
   }'
-run_quickly "a show after each update that's replaced or deleted"
+run_within_clock_time 60 "a show after each update that's replaced or deleted"
 expect_count 100000 '^Lost updates'
 expect_count 100000 ' set city to '
 
@@ -60,6 +51,6 @@ write_script '
     print "tokyo: insert customers c" (i + 1) " region=r" (n - 1)
     print "tokyo: update customers c" i " region=\nsync"
   }'
-run_quickly "updating the only row that a long restored chain is kept for"
+run_within_clock_time 60 "updating the only row that a long restored chain is kept for"
 expect_count 1 '^== Line'
 expect_count 100000 '(restored)$'
