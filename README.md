@@ -75,12 +75,7 @@ Blanks, which are spaces and tabs, separate words. Put a value in quotes if it h
 - Between single quotes, everything is kept. Between double quotes, a backslash is dropped if `"`, `\`, `$` or a backtick follows it, and that character is kept. Any other backslash stays.
 - A line whose first word begins with an unquoted `#` is a comment. Later in a line, an unquoted `#` that begins a word starts a comment if a blank or the line's end follows it, and is otherwise a mistake. Inside a word, as in `x=#4`, it's ordinary text.
 
-Each mistake makes a bad script, whose message gives the line and says to put the whole value in quotes.
-
-These rules can't catch a slip that reads as something else:
-- `x=Apt # 4` still has a comment, so x is `Apt` and the rest of the line is ignored.
-- In `x='tis y=dogs'`, the apostrophes are a pair of quotes, so x is `tis y=dogs`.
-- `x="\\server"` has an escape, so x is `\server`. Single quotes would keep both backslashes.
+Each mistake makes a bad script, whose message gives the line and says to put the whole value in quotes. [Limits](#limits) has the slips that these rules can't catch.
 
 ## Reinserting a row
 `reinsert` makes a new row with the name of a hidden or deleted one, and a copy of each column's winning value. Columns that are given replace the copied ones, and `COLUMN=` blanks a text or an optional reference. So if `o1` was hidden because its customer was deleted, this gives its values to an order of `ann`'s:
@@ -109,11 +104,18 @@ Only a reference's winning value counts, so a move can hide a row or free it. It
 2. A row is *hidden* if it has a clash on a `deletion-wins` reference, or a hidden parent.
 3. Any other row is visible if nobody deleted it. If somebody did, it's *restored* for as long as a visible row points to it.
 
-src/view.stet has those rules, src/updates.stet and src/lost.stet the rules for values, src/node.stet a node's writes, and src/gossip.stet how nodes exchange changes. src/cluster.stet has the claims about all of the nodes together. NOTES.md has the choices that the spec left open.
+## Limits
+Nothing is saved between runs, and a value can't have a line break.
 
-A write, or a message that brings news, costs in proportion to the rows that it concerns, however large the tables are. A million rows on three nodes take about 10 s and 2.5 GB. Nothing is saved between runs.
+The rules for quotes can't catch a slip that reads as something else:
+- `x=Apt # 4` still has a comment, so x is `Apt` and the rest of the line is ignored.
+- In `x='tis y=dogs'`, the apostrophes are a pair of quotes, so x is `tis y=dogs`.
+- `x="\\server"` has an escape, so x is `\server`. Single quotes would keep both backslashes.
 
-But some things cost more each time that they're repeated:
+A write, or a message that brings changes, costs in proportion to the rows that it concerns, however large the tables are. A million rows on three nodes take about 10 s and 2.5 GB. But these cost more:
+- A very high `--delay` multiplies the memory. 100,000 inserts on three nodes, with `tick 500` before and after, take 0.2 GB by default and 2.8 GB at 99.
+- A `sync` during a cut is slow on hundreds of nodes. It takes about 16 s on 400, with two cut off together.
+- A large deletion is slow if many nodes each make it. For a parent of 20,000 rows on 40 nodes, it takes 5 s if all delete it, and 1 s if one does.
 - Each deletion of a row looks at every row that points to it, even a deleted one. So if you delete one row again and again, and restore it with a new child each time, twice the repeats take about four times as long: 0.1 s for 2,000, and 3 s for 10,000. Children on a `deletion-wins` reference cost several times as much.
 - Adding, moving or freeing a child on a `deletion-wins` reference looks at every deletion of that parent. So does a `show`, on any reference, for each child that it gives in an explanation.
 - It's slow to use one name many thousands of times, since each earlier time is looked at again.
@@ -159,3 +161,22 @@ Random runs on three to nine nodes are compared with an independent model after 
 - The printed text. The proofs stop at a node's rows, values and lists of reasons and lost updates, and say nothing of what `show` makes of them.
 - That a small step stays quick among 300,000 rows, an update among 100,000 children, restored ancestors or earlier updates, a reinsert among 100,000 hidden rows, and a merge beside a chain of 40,000 rows, with its changes in several orders.
 - That one row can be deleted and restored 2,000 times within 3 s, and 4,000 times within 12 s.
+
+## Finding your way in the source
+A script passes through these files in src/, in this order:
+
+| Job | Where |
+|-|-|
+| Reading a script | main.stet takes the options and the text. words.stet splits a line into words, schema.stet reads the declarations, and script.stet reads the steps. |
+| Running it | driver.stet finds the rows that each step names, and carries it out on cluster.stet, which holds all of the nodes. |
+| Making a write | node.stet makes a change, change.stet says what one is, and history.stet keeps all that a node has. |
+| Exchanging changes | gossip.stet asks other nodes for changes, replies.stet chooses which to send, and network.stet loses, repeats and delays the messages. |
+| Settling rows | clash.stet finds the rows that lose a clash, and view.stet works out which are visible. children.stet lists each row's children, and queue.stet has parents judged first. |
+| Settling values | updates.stet picks each column's winner, and outstanding.stet and lost.stet find the updates that were lost. |
+| Printing | explain.stet finds why a row was restored or hidden, and report.stet puts the tables and the reasons into words. |
+
+A claim stands on the function or the type that it's about. src/specs/ defines the terms for claims about a history, and src/proofs/ has the longer proofs.
+
+A module's tests are beside it, and src/command/ has the tests of the whole command, by subject. src/model.tests and src/model_script.tests are the model. The scripts in test/ run the built program, mostly on large inputs. To check everything, run `stet prove --thorough` and then `stet test --thorough --scripts`.
+
+NOTES.md has the rules that must always hold, and the choices that the spec left open.
