@@ -1,47 +1,66 @@
 # intact
 
-Several nodes each hold a writable copy of some related tables, and merge their inserts, updates and deletions over a simulated faulty network. When one node deletes a parent while another gives it a new child, the reference's declared policy says who wins. The command runs a script, prints the tables, explains every row that was restored or hidden, and lists every update that was lost.
+intact shows how several copies of related tables can be edited apart and then merged, without ever leaving a row that points to a missing one.
 
-    stet build -o tmp/intact
-    tmp/intact examples/offices.txt
-    tmp/intact examples/offices.txt --seed 7 --loss 80 --duplication 50 --delay 60
+Say that one office deletes a customer while another, which is cut off, adds an order for that customer. You declare which of them should win. If it's the order, the customer is *restored*, and if it's the deletion, the order is *hidden*. Either way, both offices end up with the same rows.
 
-Both runs print the same. The three faults are percentages from 0 to 99, and a seed repeats a run exactly. With no file, the script is read from standard input:
+You write such a story as a script, and intact runs it on a simulated network that loses, repeats and delays messages. It prints the tables, explains every row that was restored or hidden, and lists every update that was lost.
 
-    tmp/intact <<'END'
-    nodes paris tokyo
-    table customers city
-    table orders item
-    reference orders.customer -> customers child-wins
+## Running it
+Build the program, and give it a script. In this one, Paris deletes ann while Tokyo adds an order for her:
 
-    paris: insert customers ann city=Nice
-    paris: insert orders o1 customer=ann item=lamp
-    sync
-    cut tokyo
-    paris: delete customers ann
-    tokyo: insert orders o2 customer=ann item="green tea"
-    heal
-    sync
-    show
-    END
+```sh
+stet build -o tmp/intact
+tmp/intact <<'END'
+nodes paris tokyo
+table customers city
+table orders item
+reference orders.customer -> customers child-wins
+
+paris: insert customers ann city=Nice
+paris: insert orders o1 customer=ann item=lamp
+sync
+cut tokyo
+paris: delete customers ann
+tokyo: insert orders o2 customer=ann item="green tea"
+heal
+sync
+show
+END
+```
 
 That prints:
 
-    == Line 14: paris, tokyo ==
+```text
+== Line 14: paris, tokyo ==
 
-    customers  city
-    ---------  ----
-    ann        Nice  (restored)
+customers  city
+---------  ----
+ann        Nice  (restored)
 
-    orders  item       customer
-    ------  ----       --------
-    o2      green tea  ann
+orders  item       customer
+------  ----       --------
+o2      green tea  ann
 
-    Restored customers ann:
-      paris deleted it (change paris.3)
-      orders o2 needs it, since tokyo added that row meanwhile, and orders.customer is child-wins
+Restored customers ann:
+  paris deleted it (change paris.3)
+  orders o2 needs it, since tokyo added that row meanwhile, and orders.customer is child-wins
+```
+
+The new order wins, because its reference is `child-wins`, so ann is restored. Her old order, o1, stays deleted.
+
+A script can also be in a file, and options make the network better or worse:
+
+```sh
+tmp/intact examples/offices.txt
+tmp/intact examples/offices.txt --seed 7 --loss 80 --duplication 50 --delay 60
+```
+
+Both runs print the same. The three faults are percentages from 0 to 99, and a seed repeats a run exactly.
 
 ## Scripts
+A *node* holds one copy of the tables. A row that points to another is that row's *child*, and the other is its *parent*. Each write that a node accepts is a *change*, such as `paris.3`, which is the third that paris made. A node *merges* the changes that reach it from others.
+
 Declarations come first. LF, CRLF and a lone CR each end one line, even inside quotes. Quotes and comments are described below.
 
 | Line | What it does |
@@ -121,46 +140,46 @@ A write, or a message that brings changes, costs in proportion to the rows that 
 - It's slow to use one name many thousands of times, since each earlier time is looked at again.
 
 ## What's proved
-A proof covers the calls that return, so none of these says that the command can't panic, hang or run out of memory.
+The compiler proves these for every input. None of them says that the command can't crash, hang or run out of memory.
 
-Of every node, after any inserts, updates, deletions and merges:
+These hold for every node, after any inserts, updates, deletions and merges:
 - No visible row points to a row that's missing, deleted without being restored, or hidden.
-- The visible and hidden rows are exactly those that the three rules above give. So a restored parent has its ancestors, and a deleted row that no visible row needs stays deleted.
-- A write or a merge lists the rows that it hides or frees as it goes, and each of those ends up that way. So it doesn't hide a chain only to free it again. How long it takes is only tested.
+- The visible and hidden rows are exactly those that the [three rules](#which-rows-are-visible) give. So a restored parent has its ancestors, and a deleted row that no visible row needs stays deleted.
 - Two nodes with the same changes have the same visible rows, hidden rows and values, in whatever order the changes came.
 - A node's own insert is visible at once with its values. No other row comes, goes, is hidden or is freed, and no other value alters.
-- A node's own deletion removes the row at once and makes none appear, and any other row that goes has lost a parent or had been restored.
-- In an updated column the highest revision wins, and a tie goes to the first node. A row's parents are just the winning values of its references.
-- A node's own update shows at once, with the next revision, and alters no other value. No row appears, and only restored rows that are no longer needed go.
-- Each updated value is shown, was replaced or deleted by a node that knew of it, or is listed as lost. Only lost ones are listed.
-- Each write makes one change, which records exactly what its node knew of. Clashes are judged by that record.
+- A node's own deletion removes the row at once and makes none appear. Any other row that goes has lost a parent or had been restored.
 - A deletion covers its row and the rows below it that the node showed, and no others.
+- A node's own update shows at once, with the next revision, and alters no other value. No row appears, and only restored rows that are no longer needed go.
+- In an updated column the highest revision wins, and a tie goes to the first node. A row's parents are just the winning values of its references.
+- Each updated value is shown, was replaced or deleted by a node that knew of it, or is listed as lost. Only lost ones are listed.
+- Each write makes one change, and whether it clashes is judged by exactly what its node knew of at the time.
 - A node never loses or alters a change that it has taken in.
-- Every restored or hidden row has a list of reasons, and no other row does. A restored row's list names each of its deletions and each visible child. A hidden row's names each clash that it lost, each hidden parent and each of its own deletions.
+- Every restored or hidden row is explained, and no other row is. The reasons for a restored row name each of its deletions and each visible child. Those for a hidden row name each clash that it lost, each hidden parent and each of its own deletions.
+- A node doesn't waste work by hiding a row and freeing it again, or the reverse, within one write or merge. That goes by the node's own account of what it hid and freed, and how long it takes is only tested.
 
-Of any number of nodes, whatever the network loses, repeats, delays or cuts:
+These hold for any number of nodes, whatever the network loses, repeats, delays or cuts:
 - Every node's copy of a change is just as its author made it.
-- A node asks each of the others in turn for news. A reply has every change that the other node had and the asker lacked, and the asker takes in all of it, however late it comes.
+- A node asks each of the others in turn for the changes that it lacks. A reply has all of those that the other node had, and the asker takes in all of it, however late it comes.
 - When a `sync` ends, nodes that the network connects have the same changes, and the same values and visible and hidden rows.
 
-Of a script's writes, though it's only tested that a step finds the right rows and passes on the values that you typed:
-- Each reference that an `insert` gives has the policy that's declared for its column. For one that an `update` or a `reinsert` gives, that's proved only as far as reading the line.
+These hold for a script's writes, though it's only tested that a step finds the right rows and passes on the values that you typed:
+- A reference that you give in a write is read with the policy that you declared for its column. For an `insert`, it's also proved that the new row keeps that policy. For an `update` or a `reinsert`, that part is only tested.
 - A reinserted row shows at once, with the old row's table and name. Each declared column has the value that's given, or else the old row's winning one. No other row comes, goes, is hidden or is freed, and no other value alters.
 - Once a reinsert's row and given parents are found and its name is free, it's only refused if it would copy a parent that the node doesn't show. That refusal changes nothing.
 
-The proofs rely on rows never pointing to each other in a circle. To ensure that, src/schema.stet ranks the tables, parents first, and every write is checked against the ranks as it runs. It's proved that writes which pass can't make a circle. The ranking itself is only tested.
+The proofs rely on rows never pointing to each other in a circle. So the program puts the tables in order, parents first, and checks every write against that order as it runs. It's proved that writes which pass can't make a circle. Putting the tables in order is only tested.
 
 ## What's only tested
-Random runs on three to nine nodes are compared with an independent model after each step. Random scripts on one to eight nodes, with mixed policies, are run through the command, and must print exactly what the model says. Those, the examples and the scripts in test/ are all that check:
-- That messages do get sent and delivered, so that a `sync` ends, and which nodes a cut separates. The largest test has forty nodes.
-- That no reason is false or printed twice, how a child came to need its parent, and the order of the reasons.
-- That a lost update is listed once, in order and with the right ending.
-- That a value is stored as it was typed, or else the script is refused. Every line of up to five awkward characters, and random longer ones, are compared with a grammar of the rules for quotes and comments.
-- That a script is read alike with any of the three line endings, and that a blank reference in an insert is the same as one that's left out.
-- The rest of reading and running a script: that a declaration is read rightly, that no reference is dropped, that a name that's shown is refused, and that each step does what it says.
-- The printed text. The proofs stop at a node's rows, values and lists of reasons and lost updates, and say nothing of what `show` makes of them.
-- That a small step stays quick among 300,000 rows, an update among 100,000 children, restored ancestors or earlier updates, a reinsert among 100,000 hidden rows, and a merge beside a chain of 40,000 rows, with its changes in several orders.
-- That one row can be deleted and restored 2,000 times within 3 s, and 4,000 times within 12 s.
+The tests have a *model*, which is a slow, separate version of the rules. Random runs on three to nine nodes are compared with it after each step. Random scripts on one to eight nodes, with mixed policies, are run through the command, and must print exactly what the model says. Those, the written examples and the scripts in test/ are the only checks of the following:
+- Messages do get sent and delivered, so a `sync` ends, and a cut separates the right nodes. The largest test has forty nodes.
+- No reason is false or printed twice. The reasons come in the right order, and say rightly how a child came to need its parent.
+- A lost update is listed once, in order and with the right ending.
+- A value is stored as it was typed, or else the script is refused. Every line of up to five awkward characters, and random longer ones, are compared with a grammar of the rules for quotes and comments.
+- A script is read alike with any of the three line endings, and a blank reference in an insert is the same as one that's left out.
+- The rest of a script is read and run rightly. Each declaration and step does what it says, no reference is dropped, and a name that's already shown is refused.
+- What `show` prints is right. The proofs cover a node's rows, values, reasons and lost updates, but not the text that's made from them.
+- A small step stays quick among 300,000 rows. So does an update among 100,000 children, restored ancestors or earlier updates, a reinsert among 100,000 hidden rows, and a merge beside a chain of 40,000 rows, with its changes in several orders.
+- One row can be deleted and restored 2,000 times within 3 s, and 4,000 times within 12 s.
 
 ## Finding your way in the source
 A script passes through these files in src/, in this order:
