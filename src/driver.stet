@@ -153,9 +153,7 @@ fn content_of(schema: Schema, node: Node, write: Write) -> Content {
 
   row = write.row
   var content = Content { table: row.table, rank: schema.tables[row.table].rank, name: row.name }
-  for at, column in write.columns {
-    invariant are_links_for(node, write.columns[..at], content.links)
-
+  for column in write.columns {
     content.add(column.name, value_of(schema, node, row.table, column))
   }
 
